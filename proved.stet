@@ -1,0 +1,37 @@
+// The laws that relate several calls. This file is only here for its proofs, and the package's
+// users can't import it.
+import ./matchers { Outcome, all_of, any_of, are_opposites, negate }
+
+pub proof fn negating_twice_changes_nothing(outcome: Outcome) {
+  claim negate(negate(outcome)) == outcome
+
+  opposite_of_opposite(outcome, negate(outcome), negate(negate(outcome)))
+}
+
+proof fn opposite_of_opposite(a: Outcome, b: Outcome, c: Outcome) {
+  require are_opposites(a, b), are_opposites(b, c)
+
+  claim a == c
+
+  if a.node is :at(_, x) and b.node is :at(_, y) and c.node is :at(_, z) {
+    opposite_of_opposite(x, y, z)
+  }
+
+  if a.node is :group(_, xs) and b.node is :group(_, ys) and c.node is :group(_, zs) {
+    prove every i in 0..xs.size { xs[i] == zs[i] } by { opposite_of_opposite(xs[i], ys[i], zs[i]) }
+  }
+}
+
+pub proof fn de_morgan(parts: List<Outcome>, denials: List<Outcome>) {
+  require denials.size == parts.size, every i, part in parts { denials[i] == negate(part) }
+
+  claim negate(all_of(parts)).passed == any_of(denials).passed
+  claim negate(any_of(parts)).passed == all_of(denials).passed
+}
+
+pub proof fn order_is_ignored(parts: List<Outcome>, reordered: List<Outcome>) {
+  require is_permutation(parts, reordered)
+
+  claim any_of(parts).passed == any_of(reordered).passed
+  claim all_of(parts).passed == all_of(reordered).passed
+}
