@@ -5,8 +5,16 @@
 
 pub module
 
+part failures
+
 // What a check asks for. The phrase follows "should" or "expected to", as "be at least 18" does.
 pub data Expectation { phrase: Text, is_negated: Bool = false }
+
+Expectation is Shown {
+  fn text(self) -> Text {
+    if @is_negated { "not to {@phrase}" } else { "to {@phrase}" }
+  }
+}
 
 // One step from a value to a part of it.
 pub type Step = field(Text) | index(Size)

@@ -36,3 +36,34 @@ pub fn is_true(formula: Formula) -> Bool {
     :inside(_, inner) => is_true(inner)
   }
 }
+
+// The lines that explain why `formula` isn't `wanted`, worked out without building a tree.
+pub fn reasons(formula: Formula, wanted: Bool = true, path: Str = "") -> List<Text> {
+  if is_true(formula) == wanted { return [] }
+  prefix = if path.is_empty() { "" } else { "{path}: " }
+  match formula {
+    :fact(n, _) => [
+      "{prefix}expected {if wanted { "to" } else { "not to" }} be {n}, found value {n}",
+    ]
+    :denied(inner) => reasons(inner, not wanted, path)
+    :all([]) | :any([]) | :neither([]) => [
+      "{prefix}expected to match an alternative, found no alternatives",
+    ]
+    :all(parts) | :any(parts) => parts.flat_map(part => reasons(part, wanted, path))
+    :neither(parts) => parts.flat_map(part => reasons(part, not wanted, path))
+    // A chain that starts from an empty group of its own kind fills that group.
+    :both(a, b) if is_empty_group(a, needs_all: true) => reasons(b, wanted, path)
+    :either(a, b) if is_empty_group(a, needs_all: false) => reasons(b, wanted, path)
+    :both(a, b) | :either(a, b) => reasons(a, wanted, path) + reasons(b, wanted, path)
+    :inside(n, inner) => reasons(inner, wanted, "{path}[{n}]")
+  }
+}
+
+fn is_empty_group(formula: Formula, needs_all: Bool) -> Bool {
+  match formula {
+    :all([]) | :neither([]) => needs_all
+    :any([]) => not needs_all
+    :denied(inner) => is_empty_group(inner, not needs_all)
+    else => false
+  }
+}

@@ -1,0 +1,98 @@
+// The reasons that an outcome failed, as data.
+
+part of matchers
+
+// One reason for a failure. An empty path means the whole value.
+pub data Failure { path: List<Step>, expected: Expectation, found: Text }
+
+Failure is Shown {
+  fn text(self) -> Text { about(@path, "expected {@expected}, found {@found}") }
+}
+
+// Lists the checks that are responsible for a failure, in the order they were given. If every
+// alternative failed then all are listed, though mending one would do.
+pub fn Outcome.failures(self) -> List<Failure> {
+  claim result.is_empty() == @passed
+  claim every failure in result {
+    is_blamed(self, failure.path, failure.expected, failure.found)
+  }
+
+  if @passed { return [] }
+  match @node {
+    :check(leaf) => [Failure { path: [], expected: leaf.expectation, found: leaf.found }]
+    :group(_, []) => [no_alternatives([])]
+    :group(_, parts) => {
+      var failures = List<Failure>()
+      for i, part in parts {
+        invariant failures.is_empty() == every done in parts[..i] { done.passed }
+
+        failures.append(part.failures())
+      }
+
+      failures
+    }
+    :at(step, inner) => {
+      var failures = inner.failures()
+      for edit failure in failures { failure.path.insert(0, step) }
+      failures
+    }
+  }
+}
+
+// Whether `path` leads through nothing but failed nodes to a failed check with these words, or to a
+// choice with no alternatives.
+pub spec fn is_blamed(outcome: Outcome, path: [Step], expected: Expectation, found: Str) -> Bool {
+  not outcome.passed and match outcome.node {
+    :check(leaf) => path.size == 0 and expected == leaf.expectation and found == leaf.found
+    :group(_, parts) => if parts.size == 0 {
+      path.size == 0
+    } else {
+      any part in parts { is_blamed(part, path, expected, found) }
+    }
+    :at(step, inner) =>
+      path.size > 0 and path[0] == step and is_blamed(inner, path[1..], expected, found)
+  }
+}
+
+// Writes a path as in `lines[2].sku`.
+pub fn path_text(path: [Step]) -> Text {
+  var text = ""
+  for step in path {
+    match step {
+      :field(name) => text.add(if text.is_empty() { "{name}" } else { ".{name}" })
+      :index(index) => text.add("[{index}]")
+    }
+  }
+
+  text
+}
+
+// A choice among no alternatives fails with no check to blame, so it's given a reason of its own.
+fn no_alternatives(path: [Step]) -> Failure {
+  Failure {
+    path,
+    expected: Expectation { phrase: "match an alternative" },
+    found: "no alternatives",
+  }
+}
+
+// Makes one line about the part at `path`.
+fn about(path: [Step], message: Str) -> Text {
+  if path.is_empty() { printable(message) } else { printable("{path_text(path)}: {message}") }
+}
+
+// Escapes whatever could start a new line or control a terminal, since the data isn't trusted.
+fn printable(text: Str) -> Text {
+  var escaped = ""
+  for char in text.chars {
+    match char {
+      '\n' => escaped.add("\\n")
+      '\r' => escaped.add("\\r")
+      '\t' => escaped.add("\\t")
+      _ if char.is_unsafe_to_print() => escaped.add("\\u\{{Int(char).hex(1)}\}")
+      else => escaped.push_char(char)
+    }
+  }
+
+  escaped
+}
