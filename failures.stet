@@ -6,7 +6,7 @@ part of matchers
 pub data Failure { path: List<Step>, expected: Expectation, found: Text }
 
 Failure is Shown {
-  fn text(self) -> Text { about(@path, "expected {@expected}, found {@found}") }
+  fn text(self) -> Text { failure_line(@path, @expected, @found) }
 }
 
 // Lists the checks that are responsible for a failure, in the order they were given. If every
@@ -20,7 +20,7 @@ pub fn Outcome.failures(self) -> List<Failure> {
   if @passed { return [] }
   match @node {
     :check(leaf) => [Failure { path: [], expected: leaf.expectation, found: leaf.found }]
-    :group(_, []) => [no_alternatives([])]
+    :group(joint, []) => [no_alternatives(joint, [])]
     :group(_, parts) => {
       var failures = List<Failure>()
       for i, part in parts {
@@ -36,6 +36,7 @@ pub fn Outcome.failures(self) -> List<Failure> {
       for edit failure in failures { failure.path.insert(0, step) }
       failures
     }
+    :described(_, inner) => inner.failures()
   }
 }
 
@@ -51,6 +52,7 @@ pub spec fn is_blamed(outcome: Outcome, path: [Step], expected: Expectation, fou
     }
     :at(step, inner) =>
       path.size > 0 and path[0] == step and is_blamed(inner, path[1..], expected, found)
+    :described(_, inner) => is_blamed(inner, path, expected, found)
   }
 }
 
@@ -68,12 +70,16 @@ pub fn path_text(path: [Step]) -> Text {
 }
 
 // A choice among no alternatives fails with no check to blame, so it's given a reason of its own.
-fn no_alternatives(path: [Step]) -> Failure {
+fn no_alternatives(joint: Joint, path: [Step]) -> Failure {
   Failure {
     path,
-    expected: Expectation { phrase: "match an alternative" },
-    found: "no alternatives",
+    expected: Expectation { phrase: joint.phrase_if_empty },
+    found: joint.found_if_empty,
   }
+}
+
+fn failure_line(path: [Step], expected: Expectation, found: Str) -> Text {
+  about(path, "expected {expected}, found {found}")
 }
 
 // Makes one line about the part at `path`.

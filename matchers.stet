@@ -5,7 +5,7 @@
 
 pub module
 
-part failures
+part failures, wording
 
 // What a check asks for. The phrase follows "should" or "expected to", as "be at least 18" does.
 pub data Expectation { phrase: Text, is_negated: Bool = false }
@@ -19,15 +19,19 @@ Expectation is Shown {
 // One step from a value to a part of it.
 pub type Step = field(Text) | index(Size)
 
-// How a group's verdict follows from those of its parts.
-pub table Joint | needs_all: Bool {
-  all_of        | true
-  any_of        | false
+// How a group's verdict follows from those of its parts, and how it's worded if it has none.
+pub table Joint | needs_all: Bool | phrase_if_empty: Str   | found_if_empty: Str {
+  all_of        | true            | "be anything"          | "no checks"
+  any_of        | false           | "match an alternative" | "no alternatives"
 }
 
 // There's no case for negation, which `negate` pushes down to the checks. So whatever reads a tree
 // can take each node's verdict at face value.
-pub type Node = check(Check) | group(Joint, List<Outcome>) | at(Step, Outcome)
+pub type Node =
+  | check(Check)
+  | group(Joint, List<Outcome>)
+  | at(Step, Outcome)
+  | described(Expectation, Outcome)
 
 // `is_true` says whether the phrase is true of what was found, even if it was meant not to be.
 pub data Check { expectation: Expectation, is_true: Bool, found: Text }
@@ -44,7 +48,7 @@ pub spec fn verdict(node: Node) -> Bool {
     :check(Check { expectation, is_true, .. }) => is_true != expectation.is_negated
     :group(:all_of, parts) => every part in parts { part.passed }
     :group(:any_of, parts) => any part in parts { part.passed }
-    :at(_, inner) => inner.passed
+    :at(_, inner) | :described(_, inner) => inner.passed
   }
 }
 
@@ -53,8 +57,7 @@ pub spec fn verdict(node: Node) -> Bool {
 pub spec fn are_opposites(a: Outcome, b: Outcome) -> Bool {
   match a.node {
     :check(x) => b.node is :check(y)
-      and y.expectation.is_negated != x.expectation.is_negated
-      and y.expectation.phrase == x.expectation.phrase
+      and y.expectation.denies(x.expectation)
       and y.is_true == x.is_true
       and y.found == x.found
     :group(joint, xs) => b.node is :group(other, ys)
@@ -62,7 +65,13 @@ pub spec fn are_opposites(a: Outcome, b: Outcome) -> Bool {
       and ys.size == xs.size
       and every i in 0..xs.size { are_opposites(xs[i], ys[i]) }
     :at(step, x) => b.node is :at(other, y) and other == step and are_opposites(x, y)
+    :described(label, x) =>
+      b.node is :described(other, y) and other.denies(label) and are_opposites(x, y)
   }
+}
+
+pub spec fn Expectation.denies(self, other: Expectation) -> Bool {
+  @phrase == other.phrase and @is_negated != other.is_negated
 }
 
 // Makes a matcher of your own, as in `check(n % 2 == 0, "be even", "{n}")`. Word `found` so that
@@ -119,6 +128,7 @@ pub fn negate(take outcome: Outcome) -> Outcome {
     :check(leaf) => :check(Check { ..leaf, expectation: leaf.expectation.opposite() })
     :group(joint, parts) => :group(opposite_joint(joint), negate_each(parts))
     :at(step, inner) => :at(step, negate(inner))
+    :described(label, inner) => :described(label.opposite(), negate(inner))
   }
 
   Outcome { passed, node }
@@ -129,6 +139,14 @@ pub fn at(take step: Step, take outcome: Outcome) -> Outcome {
   claim result.passed == (old outcome).passed
 
   Outcome { passed: outcome.passed, node: :at(step, outcome) }
+}
+
+// Gives an outcome a phrase of its own, such as "be an email address". That becomes its
+// description, and a heading over its failures in a report.
+pub fn Outcome.described_as(take self, take phrase: Text) -> Outcome {
+  claim result.passed == (old self).passed
+
+  Outcome { passed: @passed, node: :described(Expectation { phrase }, self) }
 }
 
 fn group(joint: Joint, take parts: List<Outcome>) -> Outcome {

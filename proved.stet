@@ -17,6 +17,10 @@ proof fn opposite_of_opposite(a: Outcome, b: Outcome, c: Outcome) {
     opposite_of_opposite(x, y, z)
   }
 
+  if a.node is :described(_, x) and b.node is :described(_, y) and c.node is :described(_, z) {
+    opposite_of_opposite(x, y, z)
+  }
+
   if a.node is :group(_, xs) and b.node is :group(_, ys) and c.node is :group(_, zs) {
     prove every i in 0..xs.size { xs[i] == zs[i] } by { opposite_of_opposite(xs[i], ys[i], zs[i]) }
   }

@@ -10,6 +10,7 @@ pub type Formula =
   | both(Formula, Formula)
   | either(Formula, Formula)
   | inside(u8, Formula)
+  | named(Formula)
 
 pub fn run(formula: Formula) -> Outcome {
   match formula {
@@ -21,6 +22,7 @@ pub fn run(formula: Formula) -> Outcome {
     :both(a, b) => run(a).and(run(b))
     :either(a, b) => run(a).or(run(b))
     :inside(n, inner) => at(:index(n), run(inner))
+    :named(inner) => run(inner).described_as("be fine")
   }
 }
 
@@ -33,7 +35,7 @@ pub fn is_true(formula: Formula) -> Bool {
     :neither(parts) => not parts.any(is_true)
     :both(a, b) => is_true(a) and is_true(b)
     :either(a, b) => is_true(a) or is_true(b)
-    :inside(_, inner) => is_true(inner)
+    :inside(_, inner) | :named(inner) => is_true(inner)
   }
 }
 
@@ -56,6 +58,7 @@ pub fn reasons(formula: Formula, wanted: Bool = true, path: Str = "") -> List<Te
     :either(a, b) if is_empty_group(a, needs_all: false) => reasons(b, wanted, path)
     :both(a, b) | :either(a, b) => reasons(a, wanted, path) + reasons(b, wanted, path)
     :inside(n, inner) => reasons(inner, wanted, "{path}[{n}]")
+    :named(inner) => reasons(inner, wanted, path)
   }
 }
 

@@ -1,0 +1,77 @@
+import matchers { Mismatch, Outcome, all_of, any_of, at, check, negate }
+import ./formulas { Formula, run }
+
+fn may_enter(is_adult: Bool) -> Outcome {
+  age = at(:field("age"), check(is_adult, "be at least 18", if is_adult { "30" } else { "12" }))
+  guardian =
+    all_of([check(false, "be present", "none"), check(false, "have signed", "no signature")])
+  is_banned = check(not is_adult, "be banned", if is_adult { "no ban" } else { "a ban" })
+  age.or(at(:field("guardian"), guardian)).and(negate(is_banned))
+}
+
+test "a report keeps alternatives apart from what's needed anyway" {
+  expect may_enter(false).report() == """
+    expected at least one of these:
+      - age: expected to be at least 18, found 12
+      - guardian: expected to be present, found none
+        guardian: expected to have signed, found no signature
+    expected not to be banned, found a ban
+    """
+}
+
+test "a description says what's expected, whatever was found" {
+  expect may_enter(each(true, false)).description()
+    == "(age should be at least 18 or (guardian should be present and guardian should have signed)) and it should not be banned"
+}
+
+test "a pass is explained by its description" {
+  expect "{at(:field("n"), check(true, "be even", "2"))}" == "passed: n should be even"
+}
+
+test "a phrase of your own is the description, and heads the failures" {
+  email = at(:field("email"), check(true, "contain @", "a@b").described_as("be an address"))
+  expect email.description() == "email should be an address"
+  expect negate(email).description() == "email should not be an address"
+  expect negate(email).report() == """
+    email: expected not to be an address:
+      email: expected not to contain @, found a@b
+    """
+}
+
+test "a choice inside a choice is indented under its bullet" {
+  inner = any_of([check(false, "be 1", "0"), check(false, "be 2", "0")])
+  expect any_of([inner, check(false, "be 3", "0")]).report() == """
+    expected at least one of these:
+      - expected at least one of these:
+          - expected to be 1, found 0
+          - expected to be 2, found 0
+      - expected to be 3, found 0
+    """
+}
+
+test "empty groups have words too" {
+  expect all_of([]).report() == "passed: it should be anything"
+  expect negate(all_of([])).report() == "expected to match an alternative, found no alternatives"
+}
+
+test "verify fails with the report" {
+  expect may_enter(true).verify() succeeds
+  expect check(false, "be even", "3").verify() fails Mismatch {
+    report: "expected to be even, found 3",
+  }
+}
+
+test "apart from its headings, a report is the list of failures" (formula: Formula) {
+  outcome = run(formula)
+  if outcome.passed { return }
+  report = outcome.report()
+  lines = report.lines().filter(line => not line.ends_with(":"))
+  expect lines.map(line => "{line.trim().trim_prefix("- ")}")
+    == outcome.failures().map(failure => "{failure}")
+}
+
+test "no text can add a line to a report" (name: Text, phrase: Text, found: Text, is_true: Bool) {
+  report = at(:field(name), check(is_true, phrase, found).described_as(phrase)).report()
+  expect report.count("\n") == if is_true { 0 } else { 1 }
+  expect report.char_list().all(char => char == '\n' or not char.is_unsafe_to_print())
+}

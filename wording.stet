@@ -1,0 +1,87 @@
+// Outcomes in words: what was expected, and why it wasn't met.
+
+part of matchers
+
+// The failure of `verify`.
+pub data Mismatch { report: Text }
+
+Mismatch is Shown {
+  fn text(self) -> Text { @report }
+}
+
+Outcome is Shown {
+  fn text(self) -> Text { @report() }
+}
+
+// Fails with the report unless the outcome passed. A test that doesn't catch that shows it.
+pub fn Outcome.verify(self) fails Mismatch {
+  claim fails == not @passed
+
+  if not @passed { fail Mismatch { report: @report() } }
+}
+
+// Explains the result. A failure has a line for each of `failures`, with alternatives listed under
+// a heading. A pass has one line, which gives the description.
+pub fn Outcome.report(self) -> Text {
+  if @passed { return "passed: {@description()}" }
+
+  var report = Report {}
+  report.add(self, [], indent: "")
+  report.lines.join("\n")
+}
+
+// Says what was expected, in one line, as in
+// `age should be at least 18 or guardian should be present`.
+pub fn Outcome.description(self) -> Text { printable(describe(self, [], is_nested: false)) }
+
+// `has_bullet` says that the next line begins an alternative.
+type Report { lines: List<Text> = [], has_bullet: Bool = false }
+
+fn Report.add(edit self, outcome: Outcome, path: [Step], indent: Str) {
+  if outcome.passed { return }
+  match outcome.node {
+    :check(leaf) => @add_line(indent, failure_line(path, leaf.expectation, leaf.found))
+    :group(joint, []) => @add_line(indent, "{no_alternatives(joint, path)}")
+    :group(joint, parts) if joint.needs_all or parts.size == 1 => {
+      for part in parts { @add(part, path, indent) }
+    }
+    :group(_, alternatives) => {
+      @add_line(indent, about(path, "expected at least one of these:"))
+      for alternative in alternatives {
+        @has_bullet = true
+        @add(alternative, path, "{indent}    ")
+      }
+    }
+    :at(step, inner) => @add(inner, path + [step], indent)
+    :described(label, inner) => {
+      @add_line(indent, about(path, "expected {label}:"))
+      @add(inner, path, "{indent}  ")
+    }
+  }
+}
+
+fn Report.add_line(edit self, indent: Str, line: Str) {
+  @lines.push(if @has_bullet { "{indent.trim_suffix("  ")}- {line}" } else { "{indent}{line}" })
+  @has_bullet = false
+}
+
+// A nested group is put in parentheses, so that "and" and "or" can't be misread.
+fn describe(outcome: Outcome, path: [Step], is_nested: Bool) -> Text {
+  match outcome.node {
+    :check(Check { expectation, .. }) | :described(expectation, _) => should(path, expectation)
+    :group(joint, []) => should(path, Expectation { phrase: joint.phrase_if_empty })
+    :group(_, [only]) => describe(only, path, is_nested)
+    :group(joint, parts) => {
+      text = parts
+        .map(part => describe(part, path, is_nested: true))
+        .join(if joint.needs_all { " and " } else { " or " })
+      if is_nested { "({text})" } else { text }
+    }
+    :at(step, inner) => describe(inner, path + [step], is_nested)
+  }
+}
+
+fn should(path: [Step], expectation: Expectation) -> Text {
+  subject = if path.is_empty() { "it" } else { path_text(path) }
+  "{subject} should {if expectation.is_negated { "not " } else { "" }}{expectation.phrase}"
+}
