@@ -1,6 +1,9 @@
 // The laws that relate several calls. This file is only here for its proofs, and the package's
 // users can't import it.
-import ./matchers { Outcome, all_of, any_of, are_opposites, negate }
+import ./matchers {
+  Outcome, all_of, any_of, are_opposites, at_least, at_most, between, equals, greater_than,
+  less_than, negate,
+}
 
 pub proof fn negating_twice_changes_nothing(outcome: Outcome) {
   claim negate(negate(outcome)) == outcome
@@ -38,4 +41,11 @@ pub proof fn order_is_ignored(parts: List<Outcome>, reordered: List<Outcome>) {
 
   claim any_of(parts).passed == any_of(reordered).passed
   claim all_of(parts).passed == all_of(reordered).passed
+}
+
+pub proof fn comparisons_mean_what_they_say(n: Int, a: Int, b: Int) {
+  claim equals(n, a).passed == (n == a)
+  claim less_than(n, a).passed == (n < a) and at_most(n, a).passed == (n <= a)
+  claim greater_than(n, a).passed == (n > a) and at_least(n, a).passed == (n >= a)
+  claim between(n, a, b).passed == (a <= n <= b)
 }
