@@ -56,12 +56,13 @@ pub spec fn is_blamed(outcome: Outcome, path: [Step], expected: Expectation, fou
   }
 }
 
-// Writes a path as in `lines[2].sku`.
+// Writes a path as in `lines[2].payment(card).number`, where `card` is a variant's case.
 pub fn path_text(path: [Step]) -> Text {
   var text = ""
   for step in path {
     match step {
       :field(name) => text.add(if text.is_empty() { "{name}" } else { ".{name}" })
+      :case(name) => text.add("({name})")
       :index(index) => text.add("[{index}]")
     }
   }

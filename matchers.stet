@@ -5,7 +5,7 @@
 
 pub module
 
-part failures, wording, values
+part failures, wording, values, records
 
 // What a check asks for. The phrase follows "should" or "expected to", as "be at least 18" does.
 pub data Expectation { phrase: Text, is_negated: Bool = false }
@@ -17,7 +17,7 @@ Expectation is Shown {
 }
 
 // One step from a value to a part of it.
-pub type Step = field(Text) | index(Size)
+pub type Step = field(Text) | case(Text) | index(Size)
 
 // How a group's verdict follows from those of its parts, and how it's worded if it has none.
 pub table Joint | needs_all: Bool | phrase_if_empty: Str   | found_if_empty: Str {
