@@ -5,7 +5,7 @@
 
 pub module
 
-part failures, wording, values, records
+part failures, wording, values, records, text
 
 // What a check asks for. The phrase follows "should" or "expected to", as "be at least 18" does.
 pub data Expectation { phrase: Text, is_negated: Bool = false }
@@ -17,7 +17,11 @@ Expectation is Shown {
 }
 
 // One step from a value to a part of it.
-pub type Step = field(Text) | case(Text) | index(Size)
+pub type Step = field(Text) | case(Text) | index(Size) | position(Position)
+
+// A place in a text. The offset counts bytes from 0. The line and the column count from 1, and the
+// column counts Chars.
+pub data Position { offset: Size, line: Int, column: Int }
 
 // How a group's verdict follows from those of its parts, and how it's worded if it has none.
 pub table Joint | needs_all: Bool | phrase_if_empty: Str   | found_if_empty: Str {

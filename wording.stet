@@ -77,6 +77,8 @@ fn describe(outcome: Outcome, path: [Step], is_nested: Bool) -> Text {
         .join(if joint.needs_all { " and " } else { " or " })
       if is_nested { "({text})" } else { text }
     }
+    // A position is where something was found, and no part of what was expected.
+    :at(:position(_), inner) => describe(inner, path, is_nested)
     :at(step, inner) => describe(inner, path + [step], is_nested)
   }
 }

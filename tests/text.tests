@@ -1,0 +1,113 @@
+import matchers {
+  Outcome, Position, at, contains, ends_with, equals_text, has_only, is_blank, negate, starts_with,
+}
+
+test "a failure points to a line and a column" {
+  expect equals_text("let é\nin x", "let é\nin y").report()
+    == `line 2, column 4: expected to equal "let é\nin y", found "let é\nin x"`
+  expect starts_with("héllo", "hé!").report()
+    == `line 1, column 3: expected to start with "hé!", found "héllo"`
+  expect ends_with("a.tsv", ".csv").report()
+    == `line 1, column 3: expected to end with ".csv", found "a.tsv"`
+  expect has_only("12x4", "digits", char => char.is_digit()).report()
+    == `line 1, column 3: expected to have only digits, found "12x4"`
+  expect is_blank(" \n x").report() == `line 2, column 2: expected to be blank, found " \n x"`
+}
+
+test "a denial points to what matched" {
+  expect at(:field("note"), negate(contains("a TODO b TODO", "TODO"))).report()
+    == `note at line 1, column 3: expected not to contain "TODO", found "a TODO b TODO"`
+  expect negate(ends_with("a.exe", ".exe")).report()
+    == `line 1, column 2: expected not to end with ".exe", found "a.exe"`
+  expect negate(starts_with("#a", "#")).report()
+    == `line 1, column 1: expected not to start with "#", found "#a"`
+}
+
+test "the whole text is blamed when no one place is at fault" {
+  expect contains("abc", "x").report() == `expected to contain "x", found "abc"`
+  expect negate(equals_text("a", "a")).report() == `expected not to equal "a", found "a"`
+  expect negate(is_blank("")).report() == `expected not to be blank, found ""`
+  expect negate(has_only("12", "digits", char => char.is_digit())).report()
+    == `expected not to have only digits, found "12"`
+}
+
+test "a description leaves out the position" {
+  expect at(:field("name"), contains(each("ab", "ba", ""), "a")).description()
+    == `name should contain "a"`
+}
+
+test "a long text is shown around the difference" {
+  (before, after) = ("a".repeat(1000), "z".repeat(1000))
+  (near_before, near_after) = ("a".repeat(20), "z".repeat(39))
+  expect equals_text("{before}X{after}", "{before}Y{after}").report()
+    == "line 1, column 1001: expected to equal …\"{near_before}Y{near_after}\"…, found …\"{near_before}X{near_after}\"…"
+}
+
+// é and è share their first byte, and é and ũ their last.
+const alphabet: List<Char> = ['a', 'é', 'è', 'ũ', '\n', '🦆']
+type Letter = Int where 0 <= it < 6
+
+fn text_of(letters: [Letter]) -> Text { letters.map(letter => "{alphabet[letter]}").join("") }
+
+// Where the outcome points, or where its denial does if it passed.
+fn pointed(outcome: Outcome) -> Position? {
+  failures = if outcome.passed { negate(outcome).failures() } else { outcome.failures() }
+  if failures[0].path is [:position(position)] { position } else { none }
+}
+
+fn position_of(letters: [Letter], index: Int) -> Position {
+  var line = 1, column = 1
+  for letter in letters[..index] {
+    column += 1
+    if alphabet[letter] == '\n' {
+      line += 1
+      column = 1
+    }
+  }
+
+  Position { offset: text_of(letters[..index]).size, line, column }
+}
+
+fn shared_count(a: [Letter], b: [Letter]) -> Int {
+  var count = 0
+  while count < a.size and count < b.size and a[count] == b[count] { count += 1 }
+  count
+}
+
+// The padding makes the texts long enough to be cut into excerpts.
+test "positions agree with a walk over the characters" (
+  x: List<Letter>,
+  y: List<Letter>,
+  padding: List<Letter>,
+  is_long: Bool,
+) {
+  pad = if is_long { padding + List<Letter>.filled(20, 5) } else { padding }
+  (a, b) = (pad + x + pad, pad + y + pad)
+  (actual, expected) = (text_of(a), text_of(b))
+
+  front = shared_count(a, b)
+  expect pointed(equals_text(actual, expected))
+    == if a == b { none } else { some(position_of(a, front)) }
+  expect pointed(starts_with(actual, expected))
+    == position_of(a, if front == b.size { 0 } else { front })
+
+  back = shared_count(a.reversed(), b.reversed())
+  blamed = if back == b.size or back == a.size { a.size - back } else { a.size - back - 1 }
+  expect pointed(ends_with(actual, expected)) == position_of(a, blamed)
+
+  first = List.filled_by(a.size + 1, i => shared_count(a[i..], y)).find(y.size)
+  expect pointed(contains(actual, text_of(y))) == first.map(i => position_of(a, i))
+
+  newline = has_only(actual, "one line", char => char != '\n')
+  expect newline.passed == not a.has(4)
+  expect pointed(newline) == a.find(4).map(i => position_of(a, i))
+}
+
+test "any texts can be matched" (actual: Text, other: Text) {
+  expect equals_text(actual, other).passed == (actual == other)
+  expect starts_with(actual + other, actual).passed and ends_with(actual + other, other).passed
+  expect contains(actual, other).passed == actual.contains(other)
+  expect is_blank(actual).passed == actual.is_blank()
+}
+
+expect is_blank("\u{a0}\u{feff}\t").passed
