@@ -64,6 +64,7 @@ pub fn path_text(path: [Step]) -> Text {
       :field(name) => text.add(if text.is_empty() { "{name}" } else { ".{name}" })
       :case(name) => text.add("({name})")
       :index(index) => text.add("[{index}]")
+      :key(key) => text.add("[{key}]")
       :position(Position { line, column, .. }) => {
         if not text.is_empty() { text.add(" at ") }
         text.add("line {line}, column {column}")

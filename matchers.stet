@@ -5,7 +5,7 @@
 
 pub module
 
-part failures, wording, values, records, text
+part failures, wording, values, records, text, collections
 
 // What a check asks for. The phrase follows "should" or "expected to", as "be at least 18" does.
 pub data Expectation { phrase: Text, is_negated: Bool = false }
@@ -16,17 +16,19 @@ Expectation is Shown {
   }
 }
 
-// One step from a value to a part of it.
-pub type Step = field(Text) | case(Text) | index(Size) | position(Position)
+// One step from a value to a part of it. A map's key is kept as it's shown.
+pub type Step = field(Text) | case(Text) | index(Size) | key(Text) | position(Position)
 
 // A place in a text. The offset counts bytes from 0. The line and the column count from 1, and the
 // column counts Chars.
 pub data Position { offset: Size, line: Int, column: Int }
 
 // How a group's verdict follows from those of its parts, and how it's worded if it has none.
-pub table Joint | needs_all: Bool | phrase_if_empty: Str   | found_if_empty: Str {
-  all_of        | true            | "be anything"          | "no checks"
-  any_of        | false           | "match an alternative" | "no alternatives"
+pub table Joint | needs_all: Bool | phrase_if_empty: Str          | found_if_empty: Str {
+  all_of        | true            | "be anything"                 | "no checks"
+  any_of        | false           | "match an alternative"        | "no alternatives"
+  every_element | true            | "have only matching elements" | "no elements"
+  some_element  | false           | "have a matching element"     | "no elements"
 }
 
 // There's no case for negation, which `negate` pushes down to the checks. So whatever reads a tree
@@ -50,8 +52,8 @@ Outcome is Equal
 pub spec fn verdict(node: Node) -> Bool {
   match node {
     :check(Check { expectation, is_true, .. }) => is_true != expectation.is_negated
-    :group(:all_of, parts) => every part in parts { part.passed }
-    :group(:any_of, parts) => any part in parts { part.passed }
+    :group(:all_of | :every_element, parts) => every part in parts { part.passed }
+    :group(:any_of | :some_element, parts) => any part in parts { part.passed }
     :at(_, inner) | :described(_, inner) => inner.passed
   }
 }
@@ -188,6 +190,8 @@ fn Expectation.opposite(take self) -> Expectation {
 }
 
 table opposite_joint(joint: Joint) -> Joint {
-  :all_of => :any_of
-  :any_of => :all_of
+  :all_of        => :any_of
+  :any_of        => :all_of
+  :every_element => :some_element
+  :some_element  => :every_element
 }

@@ -38,10 +38,10 @@ pub fn is_case<Variant, Part>(
 }
 
 // Passes if there's a value, and it matches.
-pub fn present<T>(optional: T?, matcher: fn(T) -> Outcome) -> Outcome {
+pub fn present<T>(optional: read T?, matcher: fn(T) -> Outcome) -> Outcome {
   if optional is some(value) { matcher(value) } else { check(false, "be present", "none") }
 }
 
-pub fn absent<T>(optional: T?, show: fn(T) -> Text = shown) -> Outcome {
+pub fn absent<T>(optional: read T?, show: fn(T) -> Text = shown) -> Outcome {
   check(optional is none, "be absent", if optional is some(value) { show(value) } else { "none" })
 }

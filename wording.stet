@@ -70,17 +70,45 @@ fn describe(outcome: Outcome, path: [Step], is_nested: Bool) -> Text {
   match outcome.node {
     :check(Check { expectation, .. }) | :described(expectation, _) => should(path, expectation)
     :group(joint, []) => should(path, Expectation { phrase: joint.phrase_if_empty })
-    :group(_, [only]) => describe(only, path, is_nested)
+    :group(:all_of | :any_of, [only]) => describe(only, path, is_nested)
     :group(joint, parts) => {
-      text = parts
-        .map(part => describe(part, path, is_nested: true))
-        .join(if joint.needs_all { " and " } else { " or " })
+      text = match joint {
+        :all_of | :any_of =>
+          join_clauses(joint, parts.map(part => describe(part, path, is_nested: true)))
+        :every_element | :some_element => describe_elements(joint, parts, path)
+      }
+
       if is_nested { "({text})" } else { text }
     }
     // A position is where something was found, and no part of what was expected.
     :at(:position(_), inner) => describe(inner, path, is_nested)
     :at(step, inner) => describe(inner, path + [step], is_nested)
   }
+}
+
+// Says once what was asked of the elements, unless that differs from one to the next, as it may
+// when a matcher branches on what it finds. Each is described only once, since doing that twice
+// would double the work at every level of a tree.
+fn describe_elements(joint: Joint, elements: [Outcome], path: [Step]) -> Text {
+  asked = elements.map(element => {
+    :at(step, inner) = element.node else panic("an element's outcome begins with its index or key")
+    (step, describe(inner, [], is_nested: true))
+  })
+
+  (_, first) = asked[0]
+  if asked.any(((_, text)) => text != first) {
+    return join_clauses(
+      joint,
+      asked.map(((step, text)) => "(for {path_text(path + [step])}, {text})"),
+    )
+  }
+
+  scope = if joint.needs_all { "every element" } else { "some element" }
+  if path.is_empty() { "for {scope}, {first}" } else { "for {scope} of {path_text(path)}, {first}" }
+}
+
+fn join_clauses(joint: Joint, clauses: [Text]) -> Text {
+  clauses.join(if joint.needs_all { " and " } else { " or " })
 }
 
 fn should(path: [Step], expectation: Expectation) -> Text {

@@ -1,0 +1,83 @@
+import matchers {
+  Outcome, at, at_least, at_most, element, entry, equals, every_element, every_entry, has_size,
+  is_empty, negate, some_element, some_entry,
+}
+import ./formulas { Formula, is_true, run }
+
+const no_numbers: List<Int> = []
+
+test "sizes" {
+  expect has_size([1], 2).report() == "expected to have 2 elements, found 1 element"
+  expect negate(is_empty(no_numbers)).report() == "expected not to be empty, found 0 elements"
+}
+
+test "every element that fails is named" {
+  expect every_element([1, -2, 3, -4], n => at_least(n, 0)).report() == """
+    [1]: expected to be at least 0, found -2
+    [3]: expected to be at least 0, found -4
+    """
+}
+
+test "a denial names every element that matched" {
+  expect negate(some_element([7, 1, 7], n => equals(n, 7))).report() == """
+    [0]: expected not to equal 7, found 7
+    [2]: expected not to equal 7, found 7
+    """
+}
+
+test "if no element matches, each is an alternative" {
+  expect at(:field("dice"), some_element([1, 2], n => equals(n, 6))).report() == """
+    dice: expected at least one of these:
+      - dice[0]: expected to equal 6, found 1
+      - dice[1]: expected to equal 6, found 2
+    """
+}
+
+test "an empty list has no element to blame, so it's blamed itself" {
+  expect every_element(no_numbers, n => equals(n, 1)).passed
+  expect at(:field("dice"), some_element(no_numbers, n => equals(n, 6))).report()
+    == "dice: expected to have a matching element, found no elements"
+}
+
+test "a description says once what's asked of the elements" {
+  dice = at(:field("dice"), every_element([1, 9, 3], n => at_least(n, 1).and(at_most(n, 6))))
+  expect dice.description()
+    == "for every element of dice, (it should be at least 1 and it should be at most 6)"
+  expect negate(dice).description()
+    == "for some element of dice, (it should not be at least 1 or it should not be at most 6)"
+  expect every_element([1, 2], n => equals(n, n)).description()
+    == "(for [0], it should equal 1) and (for [1], it should equal 2)"
+}
+
+test "one element is matched by its index" {
+  expect element([5, 6], 1, n => equals(n, 7)).report() == "[1]: expected to equal 7, found 6"
+  expect element([5, 6], 2, n => equals(n, 7)).report() == "[2]: expected to be present, found none"
+}
+
+test "a map's paths have its keys" {
+  stock = Map<Text, Int>.of_pairs([("nuts", 3), ("bolts", 0)])
+  expect entry(stock, "nuts", n => equals(n, 3)).passed
+  expect entry(stock, "pins", n => equals(n, 3)).report()
+    == `["pins"]: expected to be present, found none`
+  expect every_entry(stock, (_, n) => at_least(n, 1)).report()
+    == `["bolts"]: expected to be at least 1, found 0`
+  expect negate(some_entry(stock, (name, _) => equals(name, "nuts"))).report()
+    == `["nuts"]: expected not to equal "nuts", found "nuts"`
+}
+
+test "every and some follow Boolean logic" (formulas: List<Formula>) {
+  expect every_element(formulas, run).passed == formulas.all(is_true)
+  expect some_element(formulas, run).passed == formulas.any(is_true)
+  expect negate(every_element(formulas, run))
+    == some_element(formulas, formula => negate(run(formula)))
+  expect negate(some_element(formulas, run))
+    == every_element(formulas, formula => negate(run(formula)))
+}
+
+fn lopsided_tree(depth: Int) -> Outcome {
+  every_element([0, depth], n => if n == 0 { equals(n, 0) } else { lopsided_tree(n - 1) })
+}
+
+test "a deep tree whose elements differ is described in good time" {
+  expect lopsided_tree(100).description().count("should equal 0") == 101
+}
