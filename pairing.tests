@@ -1,0 +1,60 @@
+import random
+
+// The most rows from `row` on that can be paired, by trying every way.
+fn most_pairs(fits: [List<Bool>], row: Int, taken: [Int]) -> Int {
+  if row == fits.size { return 0 }
+  var most = most_pairs(fits, row + 1, taken)
+  for column, is_fit in fits[row] {
+    if is_fit and not taken.has(column) {
+      most = max(most, 1 + most_pairs(fits, row + 1, taken + [column]))
+    }
+  }
+
+  most
+}
+
+fn is_largest(fits: [List<Bool>], column_count: Size) -> Bool {
+  var taken = List<Int>()
+  for row, partner in largest(fits, column_count).column_of {
+    column = partner else continue
+    if not fits[row][column] or taken.has(column) { return false }
+    taken.push(column)
+  }
+
+  taken.size == most_pairs(fits, 0, [])
+}
+
+fn table_of(bits: u64, rows: Size, columns: Size) -> List<List<Bool>> {
+  List.filled_by(
+    rows,
+    row => List.filled_by(columns, column => ((bits >> (row * columns + column)) & 1) == 1),
+  )
+}
+
+test "every table of up to 12 cells gets a largest pairing" {
+  for rows in 0..=4 {
+    for columns in 0..=4 {
+      if rows * columns > 12 { continue }
+      for bits in 0..(1 << (rows * columns)) {
+        expect is_largest(table_of(u64(bits), rows, columns), columns)
+      }
+    }
+  }
+}
+
+// The table is sparse, since that is when the chains get long.
+test "so does a table of 6 by 6" (seed: u64) {
+  var rng = random.new(seed)
+  expect is_largest(List.filled_by(6, _ => List.filled_by(6, _ => rng.below(3) == 0)), 6)
+}
+
+test "the last row can move all the others" {
+  size = 500
+  fits = List.filled_by(size, row => List.filled_by(size, column => if row == size - 1 {
+    column == 0
+  } else {
+    column == row or column == row + 1
+  }))
+
+  expect largest(fits, size).column_of == List<Size?>.filled_by(size, row => (row + 1) % size)
+}
