@@ -5,7 +5,7 @@
 
 pub module
 
-part failures, wording, values, records, text, collections
+part failures, wording, values, records, text, collections, sequences
 
 // What a check asks for. The phrase follows "should" or "expected to", as "be at least 18" does.
 pub data Expectation { phrase: Text, is_negated: Bool = false }
