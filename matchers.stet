@@ -5,6 +5,8 @@
 
 pub module
 
+import ./pairing { Pairing }
+
 part failures, wording, values, records, text, collections, sequences
 
 // What a check asks for. The phrase follows "should" or "expected to", as "be at least 18" does.

@@ -49,3 +49,20 @@ pub proof fn comparisons_mean_what_they_say(n: Int, a: Int, b: Int) {
   claim greater_than(n, a).passed == (n > a) and at_least(n, a).passed == (n >= a)
   claim between(n, a, b).passed == (a <= n <= b)
 }
+
+// A function that takes a matcher is proved for the matchers that the package gives it. This one
+// looks its answer up in a table, so it stands for any matcher at all.
+fn looked_up(accepted: Set<(Int, Int)>, a: Int, b: Int) -> Outcome {
+  matchers.check(accepted.has((a, b)), "be accepted", "")
+}
+
+pub fn lists_match_as_they_say(
+  actual: [Int],
+  expected: [Int],
+  accepted: Set<(Int, Int)>,
+) -> List<Outcome> {
+  [
+    matchers.in_any_order(actual, expected, (a, b) => looked_up(accepted, a, b)),
+    matchers.includes(actual, expected, (a, b) => looked_up(accepted, a, b)),
+  ]
+}

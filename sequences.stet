@@ -33,6 +33,166 @@ pub fn in_order<T, E>(
   all_of(parts).described_as("match {listed(expected, show_expected)} in order")
 }
 
+// Passes if the elements can be paired off with the expectations, one to one, so that each meets
+// its own. It compares every pair, and some of them twice, which is why `matcher` has to be pure.
+//
+// A failure names each expectation that's left over. Each element that's left over is set against
+// the one of those that it comes closest to, which points to the part of it that's wrong.
+pub fn in_any_order<T, E>(
+  actual: [T],
+  expected: [E],
+  matcher: pure fn(T, E) -> Outcome,
+  show: fn(T) -> Text = shown,
+  show_expected: fn(E) -> Text = shown,
+) -> Outcome {
+  claim result.passed == (actual.size == expected.size and can_pair(actual, expected, matcher))
+
+  (pairs, matches) = pair_up(actual, expected, matcher, show_expected)
+  var outcome = all_of([has_size(actual, expected.size)] + matches)
+  if not outcome.passed {
+    outcome = outcome.and(all_of(leftovers(actual, expected, pairs, matcher, show)))
+  }
+
+  outcome.described_as("match {listed(expected, show_expected)} in any order")
+}
+
+// Like `in_any_order`, but the list may have other elements too.
+pub fn includes<T, E>(
+  actual: [T],
+  expected: [E],
+  matcher: pure fn(T, E) -> Outcome,
+  show_expected: fn(E) -> Text = shown,
+) -> Outcome {
+  claim result.passed == (actual.size >= expected.size and can_pair(actual, expected, matcher))
+
+  (_, matches) = pair_up(actual, expected, matcher, show_expected)
+  size = check(
+    actual.size >= expected.size,
+    "have at least {element_count(expected.size)}",
+    element_count(actual.size),
+  )
+  all_of([size] + matches).described_as("include {listed(expected, show_expected)}")
+}
+
+// Whether each expectation can be given an element of its own that meets it.
+pub spec fn can_pair<T, E>(actual: [T], expected: [E], matcher: pure fn(T, E) -> Outcome) -> Bool {
+  any chosen: List<Int> { is_pairing(actual, expected, matcher, chosen) }
+}
+
+// `chosen` has the index of the element for each expectation.
+pub spec fn is_pairing<T, E>(
+  actual: [T],
+  expected: [E],
+  matcher: pure fn(T, E) -> Outcome,
+  chosen: [Int],
+) -> Bool {
+  chosen.size == expected.size
+    and chosen.all_distinct(index => index)
+    and every i, index in chosen {
+      0 <= index < actual.size and matcher(actual[index], expected[i]).passed
+    }
+}
+
+// Returns a largest pairing, whose rows are the expectations, and an outcome for each of those.
+fn pair_up<T, E>(
+  actual: [T],
+  expected: [E],
+  matcher: pure fn(T, E) -> Outcome,
+  show_expected: fn(E) -> Text,
+) -> (Pairing, List<Outcome>) {
+  claim (every outcome in result.1 { outcome.passed }) == can_pair(actual, expected, matcher)
+
+  // Only the verdicts are kept, since an outcome for every pair would take a hundred times the
+  // room.
+  fits = expected.map(expectation => actual.map(element => matcher(element, expectation).passed))
+  pairs = pairing.largest(fits, actual.size)
+  outcomes = List.filled_by(expected.size, row => {
+    if pairs.column_of[row] is some(index) {
+      at(:index(index), matcher(actual[index], expected[row]))
+    } else {
+      found = if fits[row].has(true) { "only ones that other expectations need" } else { "none" }
+      check(false, "have an element that matches {show_expected(expected[row])}", found)
+    }
+  })
+
+  prove every row in 0..expected.size {
+    every index in 0..actual.size {
+      fits[row][index] == matcher(actual[index], expected[row]).passed
+    }
+  }
+
+  prove every row in 0..expected.size { outcomes[row].passed == (pairs.column_of[row] is not none) }
+  spec chosen = pairs.column_of.map(partner => Int(partner else 0))
+  prove if every outcome in outcomes { outcome.passed } {
+    is_pairing(actual, expected, matcher, chosen)
+  }
+
+  prove every other: List<Int> {
+    if is_pairing(actual, expected, matcher, other) { pairing.is_complete(fits, other) }
+  }
+
+  (pairs, outcomes)
+}
+
+// Explains each element that has no partner, in the order of the list.
+fn leftovers<T, E>(
+  actual: [T],
+  expected: [E],
+  pairs: Pairing,
+  matcher: pure fn(T, E) -> Outcome,
+  show: fn(T) -> Text,
+) -> List<Outcome> {
+  indexes = unpaired(pairs.row_of)
+  rows = unpaired(pairs.column_of)
+  distances =
+    indexes.map(index => rows.map(row => failure_count(matcher(actual[index], expected[row]))))
+  nearest = nearest_pairs(distances, rows.size)
+  List.filled_by(indexes.size, i => {
+    index = indexes[i]
+    outcome = if nearest[i] is some(j) {
+      matcher(actual[index], expected[rows[j]])
+    } else {
+      surplus(show(actual[index]))
+    }
+
+    at(:index(index), outcome)
+  })
+}
+
+// Gives each element the nearest expectation that's still free. The element with the nearest one of
+// all chooses first, so that a stray doesn't take the partner of one that's nearly right.
+fn nearest_pairs(distances: [List<Int>], expectation_count: Size) -> List<Size?> {
+  least = distances.map(row => row.min() else 0)
+  turns = List<Size>.filled_by(distances.size, i => i).sorted_by(i => least[i])
+  var free = List<Size>.filled_by(expectation_count, j => j)
+  var nearest = List<Size?>.filled(distances.size, none)
+  for i in turns {
+    place = free.find_min_by(j => distances[i][j]) else break
+    nearest[i] = free.remove(place)
+  }
+
+  nearest
+}
+
+// This is `failures().size`, without building them.
+fn failure_count(outcome: Outcome) -> Int {
+  if outcome.passed { return 0 }
+  match outcome.node {
+    :check(_) | :group(_, []) => 1
+    :group(_, parts) => parts.sum(failure_count)
+    :at(_, inner) | :described(_, inner) => failure_count(inner)
+  }
+}
+
+fn unpaired(partners: [Size?]) -> List<Size> {
+  var places = List<Size>()
+  for place, partner in partners {
+    if partner is none { places.push(place) }
+  }
+
+  places
+}
+
 fn surplus(take found: Text) -> Outcome { check(false, "be absent", found) }
 
 fn listed<E>(expected: [E], show: fn(E) -> Text) -> Text {

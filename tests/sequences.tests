@@ -1,4 +1,7 @@
-import matchers { at, at_least, equals, in_order, negate, starts_with }
+import matchers {
+  Outcome, all_of, at, at_least, between, check, equals, in_any_order, in_order, includes, negate,
+  starts_with,
+}
 
 test "in order, each wrong, extra or missing element is named" {
   expect at(:field("ids"), in_order([1, 5, 3], [1, 2], equals)).report() == """
@@ -41,4 +44,108 @@ type Digit = Int where 0 <= it <= 2
 test "in order, equal elements make equal lists" (actual: List<Digit>, expected: List<Digit>) {
   expect in_order(actual, expected, equals).passed == (actual == expected)
   expect in_order(actual, actual, equals).passed
+}
+
+test "any order finds the pairing that a first fit would miss" {
+  ranges = [(1, 9), (1, 2)]
+  expect in_any_order([2, 7], ranges, (n, (low, high)) => between(n, low, high)).passed
+}
+
+test "expectations can be stored matchers" {
+  wanted: List<fn(Int) -> Outcome> = [at_least(_, 1), equals(_, 2)]
+  expect in_any_order([2, 7], wanted, (n, matcher) => matcher(n)).passed
+  expect not in_any_order([2, 0], wanted, (n, matcher) => matcher(n)).passed
+}
+
+test "an element isn't used twice" {
+  expect in_any_order([1, 2], [1, 1], equals).report() == """
+    expected to match [1, 1] in any order:
+      expected to have an element that matches 1, found only ones that other expectations need
+      [1]: expected to equal 1, found 2
+    """
+}
+
+data Pet { name: Text, legs: Int }
+
+fn is_like(pet: Pet, other: Pet) -> Outcome {
+  all_of([
+    at(:field("name"), equals(pet.name, other.name)),
+    at(:field("legs"), equals(pet.legs, other.legs)),
+  ])
+}
+
+test "a near miss points to its field, and a stray is named" {
+  (rex, kiwi) = (Pet { name: "Rex", legs: 4 }, Pet { name: "Kiwi", legs: 2 })
+  actual = [Pet { name: "Sid", legs: 0 }, kiwi, Pet { name: "Rex", legs: 3 }]
+  expect in_any_order(actual, [rex, kiwi], is_like, pet => pet.name, pet => pet.name).report()
+    == """
+      expected to match [Rex, Kiwi] in any order:
+        expected to have 2 elements, found 3 elements
+        expected to have an element that matches Rex, found none
+        [0]: expected to be absent, found Sid
+        [2].legs: expected to equal 4, found 3
+      """
+}
+
+test "denying any order names the pairing" {
+  expect negate(in_any_order([2, 1], [1, 2], equals)).report() == """
+    expected not to match [1, 2] in any order:
+      expected at least one of these:
+        - expected not to have 2 elements, found 2 elements
+        - [1]: expected not to equal 1, found 1
+        - [0]: expected not to equal 2, found 2
+    """
+}
+
+test "includes allows other elements" {
+  expect includes([3, 1, 2], [2, 3], equals).passed
+  expect includes([3, 1, 2], [2, 4], equals).report() == """
+    expected to include [2, 4]:
+      expected to have an element that matches 4, found none
+    """
+}
+
+test "in any order, equal elements make lists that sort the same" (
+  actual: List<Digit>,
+  expected: List<Digit>,
+) {
+  expect in_any_order(actual, expected, equals).passed == (actual.sorted() == expected.sorted())
+  expect in_any_order(actual, actual.reversed(), equals).passed
+  expect includes(actual, expected, equals).passed
+    == expected.all(n => expected.count(other => other == n) <= actual.count(other => other == n))
+}
+
+// An element meets an expectation if they share a bit, which can make any relation of a few.
+fn shares_bit(a: u8, b: u8) -> Outcome { check((a & b) != 0, "share a bit with {b}", "{a}") }
+
+fn most_pairs(actual: [u8], expected: [u8]) -> Int {
+  [first, ..] = expected else return 0
+  var most = most_pairs(actual, expected[1..])
+  for i, element in actual {
+    if (element & first) != 0 {
+      most = max(most, 1 + most_pairs(actual[..i] + actual[i + 1..], expected[1..]))
+    }
+  }
+
+  most
+}
+
+type Few = List<u8> where it.size <= 5
+
+test "only what the best pairing leaves over is blamed, each thing once" (
+  actual: Few,
+  expected: Few,
+) {
+  most = most_pairs(actual, expected)
+  outcome = in_any_order(actual, expected, shares_bit)
+  expect outcome.passed == (most == actual.size and most == expected.size)
+  expect includes(actual, expected, shares_bit).passed == (most == expected.size)
+
+  failures = outcome.failures()
+  expect failures.count(failure => failure.expected.phrase.starts_with("have an element"))
+    == expected.size - most
+  blamed = failures.filter(failure => not failure.path.is_empty())
+  expect blamed.size == actual.size - most
+    and Set.of(blamed.map(failure => failure.path)).size == blamed.size
+  expect blamed.all(failure => failure.path is [:index(i)] and failure.found == "{actual[i]}")
 }
