@@ -145,6 +145,7 @@ pub fn negate(take outcome: Outcome) -> Outcome {
 // Says that `outcome` is about a part of the value, which puts `step` at the start of its paths.
 pub fn at(take step: Step, take outcome: Outcome) -> Outcome {
   claim result.passed == (old outcome).passed
+  claim result.node is :at(first, inner) and first == old step and inner == old outcome
 
   Outcome { passed: outcome.passed, node: :at(step, outcome) }
 }
@@ -153,6 +154,10 @@ pub fn at(take step: Step, take outcome: Outcome) -> Outcome {
 // description, and a heading over its failures in a report.
 pub fn Outcome.described_as(take self, take phrase: Text) -> Outcome {
   claim result.passed == (old self).passed
+  claim result.node is :described(label, inner)
+    and label.phrase == old phrase
+    and not label.is_negated
+    and inner == old self
 
   Outcome { passed: @passed, node: :described(Expectation { phrase }, self) }
 }

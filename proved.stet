@@ -1,8 +1,8 @@
 // The laws that relate several calls. This file is only here for its proofs, and the package's
 // users can't import it.
 import ./matchers {
-  Outcome, all_of, any_of, are_opposites, at_least, at_most, between, equals, greater_than,
-  less_than, negate,
+  Outcome, all_of, any_of, are_opposites, at_least, at_most, between, check, equals, every_element,
+  greater_than, in_any_order, includes, less_than, negate, some_element,
 }
 
 pub proof fn negating_twice_changes_nothing(outcome: Outcome) {
@@ -53,16 +53,21 @@ pub proof fn comparisons_mean_what_they_say(n: Int, a: Int, b: Int) {
 // A function that takes a matcher is proved for the matchers that the package gives it. This one
 // looks its answer up in a table, so it stands for any matcher at all.
 fn looked_up(accepted: Set<(Int, Int)>, a: Int, b: Int) -> Outcome {
-  matchers.check(accepted.has((a, b)), "be accepted", "")
+  check(accepted.has((a, b)), "be accepted", "")
 }
 
-pub fn lists_match_as_they_say(
-  actual: [Int],
-  expected: [Int],
-  accepted: Set<(Int, Int)>,
-) -> List<Outcome> {
-  [
-    matchers.in_any_order(actual, expected, (a, b) => looked_up(accepted, a, b)),
-    matchers.includes(actual, expected, (a, b) => looked_up(accepted, a, b)),
-  ]
+pub proof fn every_and_some(actual: [Int], n: Int, accepted: Set<(Int, Int)>) {
+  claim every_element(actual, a => looked_up(accepted, a, n)).passed
+    == every a in actual { accepted.has((a, n)) }
+  claim some_element(actual, a => looked_up(accepted, a, n)).passed
+    == any a in actual { accepted.has((a, n)) }
+}
+
+// These two have their claims on themselves.
+pub fn in_any_order_by_table(actual: [Int], expected: [Int], accepted: Set<(Int, Int)>) -> Outcome {
+  in_any_order(actual, expected, (a, b) => looked_up(accepted, a, b))
+}
+
+pub fn includes_by_table(actual: [Int], expected: [Int], accepted: Set<(Int, Int)>) -> Outcome {
+  includes(actual, expected, (a, b) => looked_up(accepted, a, b))
 }
