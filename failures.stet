@@ -17,27 +17,45 @@ pub fn Outcome.failures(self) -> List<Failure> {
     is_blamed(self, failure.path, failure.expected, failure.found)
   }
 
-  if @passed { return [] }
-  match @node {
-    :check(leaf) => [Failure { path: [], expected: leaf.expectation, found: leaf.found }]
-    :group(joint, []) => [no_alternatives(joint, [])]
-    :group(_, parts) => {
-      var failures = List<Failure>()
-      for i, part in parts {
-        invariant failures.is_empty() == every done in parts[..i] { done.passed }
+  var path = List<Step>(), failures = List<Failure>()
+  @add_failures(edit path, edit failures)
+  failures
+}
 
-        failures.append(part.failures())
+// `path` leads to this outcome. The walks over a tree push and pop its steps, since a copy at each
+// level would take gigabytes for a deep one.
+fn Outcome.add_failures(self, edit path: List<Step>, edit failures: List<Failure>) {
+  claim path == old path
+  claim (old failures).is_prefix_of(failures) and (failures.size == (old failures).size) == @passed
+  claim every i in (old failures).size..failures.size { is_blamed_below(self, path, failures[i]) }
+
+  if @passed { return }
+  match @node {
+    :check(leaf) =>
+      failures.push(Failure { path: copy path, expected: leaf.expectation, found: leaf.found })
+    :group(joint, []) => failures.push(no_alternatives(joint, path))
+    :group(_, parts) => for done, part in parts {
+      invariant path == old path and (old failures).is_prefix_of(failures)
+      invariant (failures.size == (old failures).size)
+        == every earlier in parts[..done] { earlier.passed }
+      invariant every i in (old failures).size..failures.size {
+        is_blamed_below(self, path, failures[i])
       }
 
-      failures
+      part.add_failures(edit path, edit failures)
     }
     :at(step, inner) => {
-      var failures = inner.failures()
-      for edit failure in failures { failure.path.insert(0, step) }
-      failures
+      path.push(step)
+      inner.add_failures(edit path, edit failures)
+      _ = path.pop()
     }
-    :described(_, inner) => inner.failures()
+    :described(_, inner) => inner.add_failures(edit path, edit failures)
   }
+}
+
+spec fn is_blamed_below(outcome: Outcome, path: [Step], failure: Failure) -> Bool {
+  path.is_prefix_of(failure.path)
+    and is_blamed(outcome, failure.path[path.size..], failure.expected, failure.found)
 }
 
 // Whether `path` leads through nothing but failed nodes to a failed check with these words, or to a

@@ -26,36 +26,44 @@ pub fn Outcome.report(self) -> Text {
   if @passed { return "passed: {@description()}" }
 
   var report = Report {}
-  report.add(self, [], indent: "")
+  report.add(self, indent: "")
   report.lines.join("\n")
 }
 
 // Says what was expected, in one line, as in
 // `age should be at least 18 or guardian should be present`.
-pub fn Outcome.description(self) -> Text { printable(describe(self, [], is_nested: false)) }
+pub fn Outcome.description(self) -> Text {
+  var path = List<Step>()
+  printable(describe(self, edit path, is_nested: false))
+}
 
-// `has_bullet` says that the next line begins an alternative.
-type Report { lines: List<Text> = [], has_bullet: Bool = false }
+// `path` leads to the outcome that's being added. `has_bullet` says that the next line begins an
+// alternative.
+type Report { path: List<Step> = [], lines: List<Text> = [], has_bullet: Bool = false }
 
-fn Report.add(edit self, outcome: Outcome, path: [Step], indent: Str) {
+fn Report.add(edit self, outcome: Outcome, indent: Str) {
   if outcome.passed { return }
   match outcome.node {
-    :check(leaf) => @add_line(indent, failure_line(path, leaf.expectation, leaf.found))
-    :group(joint, []) => @add_line(indent, "{no_alternatives(joint, path)}")
+    :check(leaf) => @add_line(indent, failure_line(@path, leaf.expectation, leaf.found))
+    :group(joint, []) => @add_line(indent, "{no_alternatives(joint, @path)}")
     :group(joint, parts) if joint.needs_all or parts.size == 1 => {
-      for part in parts { @add(part, path, indent) }
+      for part in parts { @add(part, indent) }
     }
     :group(_, alternatives) => {
-      @add_line(indent, about(path, "expected at least one of these:"))
+      @add_line(indent, about(@path, "expected at least one of these:"))
       for alternative in alternatives {
         @has_bullet = true
-        @add(alternative, path, "{indent}    ")
+        @add(alternative, "{indent}    ")
       }
     }
-    :at(step, inner) => @add(inner, path + [step], indent)
+    :at(step, inner) => {
+      @path.push(step)
+      @add(inner, indent)
+      _ = @path.pop()
+    }
     :described(label, inner) => {
-      @add_line(indent, about(path, "expected {label}:"))
-      @add(inner, path, "{indent}  ")
+      @add_line(indent, about(@path, "expected {label}:"))
+      @add(inner, "{indent}  ")
     }
   }
 }
@@ -66,23 +74,28 @@ fn Report.add_line(edit self, indent: Str, line: Str) {
 }
 
 // A nested group is put in parentheses, so that "and" and "or" can't be misread.
-fn describe(outcome: Outcome, path: [Step], is_nested: Bool) -> Text {
+fn describe(outcome: Outcome, edit path: List<Step>, is_nested: Bool) -> Text {
   match outcome.node {
     :check(Check { expectation, .. }) | :described(expectation, _) => should(path, expectation)
     :group(joint, []) => should(path, Expectation { phrase: joint.phrase_if_empty })
-    :group(:all_of | :any_of, [only]) => describe(only, path, is_nested)
+    :group(:all_of | :any_of, [only]) => describe(only, edit path, is_nested)
     :group(joint, parts) => {
       text = match joint {
         :all_of | :any_of =>
-          join_clauses(joint, parts.map(part => describe(part, path, is_nested: true)))
+          join_clauses(joint, parts.map(part => describe(part, edit path, is_nested: true)))
         :every_element | :some_element => describe_elements(joint, parts, path)
       }
 
       if is_nested { "({text})" } else { text }
     }
     // A position is where something was found, and no part of what was expected.
-    :at(:position(_), inner) => describe(inner, path, is_nested)
-    :at(step, inner) => describe(inner, path + [step], is_nested)
+    :at(:position(_), inner) => describe(inner, edit path, is_nested)
+    :at(step, inner) => {
+      path.push(step)
+      text = describe(inner, edit path, is_nested)
+      _ = path.pop()
+      text
+    }
   }
 }
 
@@ -92,7 +105,8 @@ fn describe(outcome: Outcome, path: [Step], is_nested: Bool) -> Text {
 fn describe_elements(joint: Joint, elements: [Outcome], path: [Step]) -> Text {
   asked = elements.map(element => {
     :at(step, inner) = element.node else panic("an element's outcome begins with its index or key")
-    (step, describe(inner, [], is_nested: true))
+    var inner_path = List<Step>()
+    (step, describe(inner, edit inner_path, is_nested: true))
   })
 
   (_, first) = asked[0]

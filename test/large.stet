@@ -1,0 +1,80 @@
+// Runs large and deep inputs through optimized code, and prints how long each takes.
+import matchers {
+  Outcome, all_of, at, at_least, at_most, check, contains, ends_with, equals, equals_text,
+  every_element, in_any_order, in_order, is_blank, negate, some_element,
+}
+
+fn timed(name: Str, is_right: fn() -> Bool) {
+  start = Clock.monotonic()
+  if not is_right() { panic("a large input gave the wrong result") }
+  Console.print("{name}: {(Clock.monotonic() - start).ms()} ms")
+}
+
+fn long_lists(size: Size) {
+  numbers = List.filled_by(size, n => n)
+  timed("one bad element", () => {
+    every_element(numbers, n => at_least(n, 1)).report()
+      == "[0]: expected to be at least 1, found 0"
+  })
+
+  timed("every element reported", () => {
+    outcome = negate(some_element(numbers, n => at_least(n, 0)))
+    outcome.failures().size == size and outcome.report().lines().size == size
+  })
+
+  timed("every element described", () => {
+    every_element(numbers, n => at_least(n, 0)).description()
+      == "for every element, it should be at least 0"
+  })
+
+  timed("in order", () => in_order(numbers, numbers, equals).passed)
+}
+
+fn long_texts(size: Size) {
+  spaces = " ".repeat(size)
+  text = "{spaces}x"
+  timed("long text", () => {
+    outcomes = [
+      equals_text(text, spaces),
+      ends_with(text, " "),
+      negate(contains(text, "x")),
+      is_blank(text),
+    ]
+    outcomes.all(outcome => outcome.report().starts_with("line 1, column {size + 1}: "))
+  })
+}
+
+fn any_order(size: Size) {
+  numbers = List.filled_by(size, n => n)
+  timed("any order, reversed", () => in_any_order(numbers, numbers.reversed(), equals).passed)
+
+  // The first expectations take the elements that the last ones need.
+  timed("any order, nested bounds", () => in_any_order(numbers, numbers.reversed(), at_most).passed)
+  timed("any order, half too few", () => {
+    in_any_order(numbers.map(n => n % 2), numbers.map(_ => 0), equals).failures().size == size
+  })
+
+  timed("any order, nothing in common", () => {
+    in_any_order(numbers, numbers.map(n => -1 - n), equals).failures().size == 2 * size
+  })
+}
+
+fn deep_tree(depth: Size) {
+  timed("deep tree", () => {
+    var outcome = check(false, "be last", "a leaf")
+    for _ in 0..depth {
+      outcome = at(:field("next"), all_of([check(true, "be a node", "a node"), outcome]))
+    }
+
+    outcome = negate(negate(outcome))
+    outcome.failures()[0].path.size == depth
+      and outcome.report().ends_with("expected to be last, found a leaf")
+  })
+}
+
+fn main() {
+  long_lists(1_000_000)
+  long_texts(50_000_000)
+  any_order(2_000)
+  deep_tree(10_000)
+}
