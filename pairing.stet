@@ -46,14 +46,21 @@ pub fn largest(fits: [List<Bool>], column_count: Size) -> Pairing {
     row_of: List.filled(column_count, none),
   }
 
+  // The rows with the fewest choices go first, which leaves far fewer to be moved later.
+  choice_counts = fits.map(row => row.count(is_fit => is_fit))
+  turns = List<Size>.filled_by(fits.size, row => row).sorted_by(row => choice_counts[row])
+  prove turns.all_distinct(row => row)
+  prove every row in 0..fits.size { turns.has(row) }
+
   // The columns that a failed search reached can't lead a later one to a free column either.
   // Skipping them keeps a table with many hopeless rows from taking cubic time.
   var is_dead_end = List.filled(column_count, false)
-  for row in 0..fits.size {
+  for turn, row in turns {
     invariant pairing.is_valid(fits) and pairing.row_of.size == column_count
     invariant is_dead_end.size == column_count
-    invariant every later in row..fits.size { pairing.column_of[later] is none }
-    invariant is_impossible(fits) or every done in 0..row { pairing.column_of[done] is not none }
+    invariant every later in turns[turn..] { pairing.column_of[later] is none }
+    invariant is_impossible(fits)
+      or every done in turns[..turn] { pairing.column_of[done] is not none }
     invariant is_impossible(fits) or every is_dead in is_dead_end { not is_dead }
 
     found = pairing.search(fits, row, is_dead_end)

@@ -48,13 +48,15 @@ test "so does a table of 6 by 6" (seed: u64) {
   expect is_largest(List.filled_by(6, _ => List.filled_by(6, _ => rng.below(3) == 0)), 6)
 }
 
-test "the last row can move all the others" {
+// Every row has two choices, so they take their turns in order.
+test "the last row can move all the others but the first" {
   size = 500
-  fits = List.filled_by(size, row => List.filled_by(size, column => if row == size - 1 {
-    column == 0
-  } else {
-    column == row or column == row + 1
-  }))
+  fits = List.filled_by(size, row => {
+    first = row % (size - 1)
+    List.filled_by(size, column => column == first or column == first + 1)
+  })
 
-  expect largest(fits, size).column_of == List<Size?>.filled_by(size, row => (row + 1) % size)
+  columns = largest(fits, size).column_of
+  expect columns[0] == 0 and columns[size - 1] == 1
+  expect every row in 1..size - 1 { columns[row] == row + 1 }
 }
