@@ -10,3 +10,15 @@
 4. When a negated check fails, the report names what matched and shouldn't have.
 5. If the elements can be paired with the expectations in any order, they match. If they can't, they don't, and no element is ever used twice.
 6. The data that's being checked can't crash a matcher, or forge a line of its report.
+
+## Other rules that a user would notice
+- Every check runs, even once the verdict is settled, so that all the failures are reported.
+- `all_of([])` and `every_element` of an empty list pass. `any_of([])` and `some_element` of an empty list fail, and blame the value or the list itself.
+- A description covers only the checks that ran. It can't say what would have been asked of an empty list's elements, a missing value or another case, so use `described_as` where that matters.
+- `failures()` lists every failed alternative, though mending one would do. Only the report and the tree show which are alternatives.
+- A NaN fails every comparison, so it passes every negated one.
+- Indexes and byte offsets count from 0. Lines and columns count from 1, a line ends at LF, and a column is a Char. Text is compared exactly, with no folding or normalizing.
+- A text matcher points to one position: the first at fault, or for `ends_with` the last. If no one position is at fault, as when `contains` finds nothing, the path ends at the text.
+- A text matcher shows 60 bytes of a longer text, around that position. A heading lists 8 expectations and counts the rest. Neither affects a verdict.
+- Reports, descriptions and printed failures escape control characters. The fields of a `Failure` hold what the matcher gave, with nothing more escaped.
+- When `in_any_order` fails, an element that's left over is explained against the leftover expectation that gives the fewest failures. The closest elements choose first, and any that remain are reported as ones that should be absent.

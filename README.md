@@ -1,2 +1,68 @@
 # matchers
-Matchers for records, variants, collections and text, which combine by Boolean logic and point to the part responsible for each failure. SPEC.md says what's to be built.
+A Stet package for checking values and explaining what's wrong with them, in a test suite or an import tool. A matcher is a function that looks at a value straight away and returns an `Outcome`. Outcomes combine by Boolean logic, and each failure gives the path to the field, element or text position responsible, with what was expected and found.
+
+Add it with `stet add PATH/TO/THIS/FOLDER local/matchers`, and then:
+
+```stet
+import local/matchers { Outcome, all_of, between, contains, every_element, field, negate }
+
+data Pupil { name: Text, marks: List<Int> }
+
+fn name_of(pupil: Pupil) -> Str { pupil.name }
+fn marks_of(pupil: Pupil) -> [Int] { pupil.marks }
+
+fn valid_pupil(pupil: Pupil) -> Outcome {
+  all_of([
+    field(pupil, "name", name_of, name => negate(contains(name, "?"))),
+    field(pupil, "marks", marks_of, marks => every_element(marks, mark => between(mark, 0, 10))),
+  ])
+}
+
+fn main() {
+  outcome = valid_pupil(Pupil { name: "Ann?", marks: [7, 11] })
+  if not outcome.passed { Console.print(outcome.report()) }
+}
+
+test "a good pupil is valid" { valid_pupil(Pupil { name: "Bo", marks: [9] }).verify() }
+```
+```text
+name at line 1, column 4: expected not to contain "?", found "Ann?"
+marks[1]: expected to be between 0 and 10, found 11
+```
+demo/main.stet is a larger example, with variants and alternatives.
+
+## Matchers
+| For | Call |
+|-|-|
+| Logic | `all_of(outcomes)`, `any_of`, `none_of`, `negate(outcome)`, `a.and(b)`, `a.or(b)` |
+| Values | `equals(x, y)`, `less_than`, `at_most`, `at_least`, `greater_than`, `between(x, low, high)`, `close_to(x, y, tolerance)` |
+| Text, with positions | `equals_text(text, other)`, `starts_with`, `ends_with`, `contains`, `is_blank(text)`, `has_only(text, "digits", is_allowed)` |
+| Records | `field(record, "name", get, matcher)` |
+| Variants | `in_case(variant, "name", get, matcher)`, `is_case(variant, "name", get)`, where `get` returns none for any other case |
+| Optionals | `present(optional, matcher)`, `absent(optional)` |
+| Lists | `has_size(list, n)`, `is_empty(list)`, `every_element(list, matcher)`, `some_element`, `element(list, index, matcher)` |
+| A list against expectations | `in_order(list, expected, equals)`, `in_any_order`, and `includes`, which allows other elements. Any matcher of two arguments can replace `equals` |
+| Maps | `entry(map, key, matcher)`, `every_entry(map, matcher)`, `some_entry` |
+| Your own | `satisfies(x, "be even", test)`, `check(is_true, phrase, found)`, `at(step, outcome)`, `outcome.described_as("be an address")` |
+
+A matcher that compares or displays values also takes functions to do so, as in `equals(a, b, is_same_version, show_version)` or `at_least(a, b, compare_versions, show_version)`. Leave them out for a type that has `==` or `<` and can be interpolated.
+
+## Reading an outcome
+| Call | Gives |
+|-|-|
+| `passed` | The verdict |
+| `report()`, or `"{outcome}"` | The result in words, with failed alternatives listed under a heading |
+| `description()` | What was expected, as in `for every element of marks, it should be between 0 and 10` |
+| `failures()` | Each reason as data, with its `path`, `expected` and `found` |
+| `verify()` | Nothing if it passed, and otherwise fails with a `Mismatch` that holds the report |
+| `node` | The result tree, for printing it another way |
+
+An outcome keeps the words of every check, even one that passed, so a million elements take about 0.1 s. `in_any_order` and `includes` compare every pair, which for 2,000 numbers takes about 0.2 s, and for 10,000 about 5 s. Trees are walked by recursion, which has been tried to a depth of 50,000.
+
+## What's proved
+- The verdicts of `all_of`, `any_of`, `none_of`, `and`, `or` and `negate` are those of Boolean logic. Negating twice gives back the same tree, De Morgan's laws hold of the verdicts, and reordering the parts never changes one.
+- `failures()` is empty exactly when the outcome passed. Each failure has the path and the words of a check in the tree that failed, and none comes from a part that passed. (`any_of([])` and the like have no check to blame, and their words are only tested.)
+- `in_any_order` passes exactly when the elements can be paired one to one with the expectations, and `includes` exactly when each expectation can have an element of its own. `every_element` and `some_element` pass exactly when their names say. These are proved for lists of Int, with a matcher that may accept any set of pairs.
+- `equals_text`, `starts_with`, `ends_with` and `contains` give the right verdict, and so do `equals`, `between` and the four bounds on Ints.
+
+The rest is only tested: the other matchers' verdicts, that each matcher gives the right path and text position, that no failure is left off the list, that a failed pairing leaves as little over as it can, all the wording and escaping, and that no data makes a matcher panic.
