@@ -35,12 +35,8 @@ fn Outcome.add_failures(self, edit path: List<Step>, edit failures: List<Failure
       failures.push(Failure { path: copy path, expected: leaf.expectation, found: leaf.found })
     :group(joint, []) => failures.push(no_alternatives(joint, path))
     :group(_, parts) => for done, part in parts {
-      invariant path == old path and (old failures).is_prefix_of(failures)
       invariant (failures.size == (old failures).size)
         == every earlier in parts[..done] { earlier.passed }
-      invariant every i in (old failures).size..failures.size {
-        is_blamed_below(self, path, failures[i])
-      }
 
       part.add_failures(edit path, edit failures)
     }

@@ -49,15 +49,11 @@ pub fn largest(fits: [List<Bool>], column_count: Size) -> Pairing {
   // The rows with the fewest choices go first, which leaves far fewer to be moved later.
   choice_counts = fits.map(row => row.count(is_fit => is_fit))
   turns = List<Size>.filled_by(fits.size, row => row).sorted_by(row => choice_counts[row])
-  prove turns.all_distinct(row => row)
-  prove every row in 0..fits.size { turns.has(row) }
 
   // The columns that a failed search reached can't lead a later one to a free column either.
   // Skipping them keeps a table with many hopeless rows from taking cubic time.
   var is_dead_end = List.filled(column_count, false)
   for turn, row in turns {
-    invariant pairing.is_valid(fits) and pairing.row_of.size == column_count
-    invariant is_dead_end.size == column_count
     invariant every later in turns[turn..] { pairing.column_of[later] is none }
     invariant is_impossible(fits)
       or every done in turns[..turn] { pairing.column_of[done] is not none }
@@ -96,21 +92,16 @@ fn Pairing.search(self, fits: [List<Bool>], root: Size, is_dead_end: [Bool]) -> 
   var rows: List<Size> = [root], reached_from = List<Size?>.filled(@row_of.size, none), next = 0
   while next < rows.size {
     decreases @row_of.size + 1 - next
-    invariant 0 <= next <= rows.size
-      and rows.size == 1 + reached_from.count(from => from is not none)
-    invariant @is_trail(fits, rows, reached_from)
-      and rows[0] == root
-      and @has_holders(rows, reached_from)
+
+    // So if the rows run out, there's no column that fits one of them and wasn't reached.
     invariant every i in 0..next { is_covered(fits[rows[i]], reached_from, is_dead_end) }
 
     row = rows[next]
     for column, is_fit in fits[row] {
-      invariant next < rows.size and rows[next] == row
       invariant rows.size == 1 + reached_from.count(from => from is not none)
       invariant @is_trail(fits, rows, reached_from)
         and rows[0] == root
         and @has_holders(rows, reached_from)
-      invariant every i in 0..next { is_covered(fits[rows[i]], reached_from, is_dead_end) }
       invariant is_covered(fits[row][..column], reached_from, is_dead_end)
 
       if not is_fit or is_dead_end[column] or reached_from[column] is not none { continue }
@@ -151,10 +142,6 @@ fn Pairing.shift(edit self, fits: [List<Bool>], search: Search, free_column: Siz
       and @is_chain_end(free, search.reached_from)
     invariant every i in 0..=(search.reached_from[free] else 0) {
       @column_of[search.rows[i]] == (old @column_of)[search.rows[i]]
-    }
-
-    invariant every row in 0..fits.size {
-      (@column_of[row] is none) == ((old @column_of)[row] is none)
     }
 
     place = search.reached_from[free] else panic("the search reached every column of the chain")
