@@ -75,3 +75,10 @@ test "no text can add a line to a report" (name: Text, phrase: Text, found: Text
   expect report.count("\n") == if is_true { 0 } else { 1 }
   expect report.char_list().all(char => char == '\n' or not char.is_unsafe_to_print())
 }
+
+test "a group of one needs no parentheses" {
+  even = any_of([check(true, "be even", "2")])
+  expect all_of([even, even]).description() == "it should be even and it should be even"
+}
+
+expect "{Mismatch { report: "expected to be even, found 3" }}" == "expected to be even, found 3"
