@@ -8,6 +8,8 @@ const no_numbers: List<Int> = []
 
 test "sizes" {
   expect has_size([1], 2).report() == "expected to have 2 elements, found 1 element"
+  expect negate(has_size([1], 1)).report() == "expected not to have 1 element, found 1 element"
+  expect is_empty([1, 2]).report() == "expected to be empty, found 2 elements"
   expect negate(is_empty(no_numbers)).report() == "expected not to be empty, found 0 elements"
 }
 
@@ -63,6 +65,31 @@ test "a map's paths have its keys" {
     == `["bolts"]: expected to be at least 1, found 0`
   expect negate(some_entry(stock, (name, _) => equals(name, "nuts"))).report()
     == `["nuts"]: expected not to equal "nuts", found "nuts"`
+}
+
+test "a map's keys can be shown another way" {
+  stock = Map<Int, Int>.of_pairs([(7, 0)])
+  outcomes = [
+    entry(stock, 7, n => at_least(n, 1), key => "#{key}"),
+    every_entry(stock, (_, n) => at_least(n, 1), key => "#{key}"),
+    some_entry(stock, (_, n) => at_least(n, 1), key => "#{key}"),
+  ]
+
+  expect outcomes.all(outcome => outcome.report() == "[#7]: expected to be at least 1, found 0")
+}
+
+test "a map's entries are described as a list's elements are, even if it has none" {
+  stock = Map<Text, Int>.of_pairs([("nuts", 3), ("bolts", 0)])
+  expect every_entry(stock, (_, n) => at_least(n, 1)).description()
+    == "for every element, it should be at least 1"
+  expect some_entry(stock, (_, n) => at_least(n, 1)).description()
+    == "for some element, it should be at least 1"
+
+  sold_out = Map<Text, Int>()
+  expect every_entry(sold_out, (_, n) => at_least(n, 1)).report()
+    == "passed: it should have only matching elements"
+  expect some_entry(sold_out, (_, n) => at_least(n, 1)).report()
+    == "expected to have a matching element, found no elements"
 }
 
 test "every and some follow Boolean logic" (formulas: List<Formula>) {

@@ -46,6 +46,8 @@ test "the wrong case is blamed on the variant, so its denial passes" {
   outcome = has_credit(Sale { buyer: "Bo", payment: :voucher("X1") })
   expect outcome.report() == `payment: expected to be the case card, found voucher("X1")`
   expect negate(outcome).passed
+  expect in_case(Payment.cash, "card", as_card, _ => all_of([]), _ => "coins").report()
+    == "expected to be the case card, found coins"
 }
 
 test "a case can be matched whatever it holds" {
@@ -73,4 +75,9 @@ test "an optional's value is matched, or shown if it shouldn't be there" {
   expect present(some(0), n => at_least(n, 1)).report() == "expected to be at least 1, found 0"
   expect present(some(1), n => at_least(n, 1)).passed
   expect absent(some(7)).report() == "expected to be absent, found 7"
+  expect absent(some(7), n => "#{n}").report() == "expected to be absent, found #7"
+}
+
+test "denying an absence finds none" {
+  expect negate(absent(by_card(5).discount)).report() == "expected not to be absent, found none"
 }

@@ -26,6 +26,21 @@ test "denying an order names all that matched" {
     """
 }
 
+test "elements and expectations can be shown another way" {
+  expect in_order([1, 2], [1], equals, n => "#{n}", n => "<{n}>").report() == """
+    expected to match [<1>] in order:
+      expected to have 1 element, found 2 elements
+      [1]: expected to be absent, found #2
+    """
+  expect in_order([1], [1, 2], equals, n => "#{n}", n => "<{n}>")
+    .report()
+    .ends_with("[1]: expected to match <2>, found no element")
+  expect includes([1], [2], equals, n => "<{n}>").report() == """
+    expected to include [<2>]:
+      expected to have an element that matches <2>, found none
+    """
+}
+
 test "an expectation needn't have the elements' type" {
   names: List<Text> = ["Ann", "Bo"]
   expect in_order(names, ["Ann", "Bo"], equals).passed
@@ -102,6 +117,20 @@ test "includes allows other elements" {
   expect includes([3, 1, 2], [2, 4], equals).report() == """
     expected to include [2, 4]:
       expected to have an element that matches 4, found none
+    """
+}
+
+test "includes asks for as many elements as are expected" {
+  expect includes([1], [1, 1], equals).report() == """
+    expected to include [1, 1]:
+      expected to have at least 2 elements, found 1 element
+      expected to have an element that matches 1, found only ones that other expectations need
+    """
+  expect negate(includes([3, 1, 2], [2], equals)).report() == """
+    expected not to include [2]:
+      expected at least one of these:
+        - expected not to have at least 1 element, found 3 elements
+        - [2]: expected not to equal 2, found 2
     """
 }
 

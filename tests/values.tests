@@ -25,6 +25,14 @@ test "each comparison says what it expected and found" {
   expect satisfies(3, "be even", n => n % 2 == 0).report() == "expected to be even, found 3"
 }
 
+test "satisfies gives its test's verdict, and shows the value either way" (n: Int) {
+  is_even = n % 2 == 0
+  outcome = satisfies(n, "be even", x => x % 2 == 0, x => "#{x}")
+  expect outcome.passed == is_even
+  expect (if is_even { negate(outcome) } else { outcome }).report()
+    == "expected {if is_even { "not to" } else { "to" }} be even, found #{n}"
+}
+
 test "text is shown in quotes" {
   expect equals("a \"b\"\n", "é").report() == `expected to equal "é", found "a \"b\"\n"`
   expect at_least("", "a").report() == `expected to be at least "a", found ""`
@@ -35,6 +43,25 @@ test "a type brings its own functions to compare and show it" {
   expect equals(beta, Version { major: 1, minor: 9 }, is_same_version, show_version).passed
   expect at_least(beta, Version { major: 1, minor: 10 }, compare_versions, show_version).report()
     == "expected to be at least v1.10, found v1.9"
+}
+
+test "every comparison uses the functions that it's given" {
+  (low, high) = (Version { major: 1, minor: 9 }, Version { major: 1, minor: 10 })
+  outcomes = [
+    equals(low, high, is_same_version, show_version),
+    less_than(high, low, compare_versions, show_version),
+    at_most(high, low, compare_versions, show_version),
+    greater_than(low, high, compare_versions, show_version),
+    between(low, high, Version { major: 2, minor: 0 }, compare_versions, show_version),
+  ]
+
+  expect outcomes.map(outcome => outcome.report()) == [
+    "expected to equal v1.10, found v1.9",
+    "expected to be less than v1.9, found v1.10",
+    "expected to be at most v1.9, found v1.10",
+    "expected to be greater than v1.10, found v1.9",
+    "expected to be between v1.10 and v2.0, found v1.9",
+  ]
 }
 
 test "floats compare as their operators do, even NaN" {
