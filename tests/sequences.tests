@@ -53,6 +53,14 @@ test "a long list of expectations is described by its start" {
     == "it should match [0, 1, 2, 3, 4, 5, 6, 7, and 12 more] in order"
 }
 
+test "8 expectations are all listed, and a ninth is counted" {
+  numbers = List.filled_by(9, n => n)
+  expect in_order(numbers, numbers[..8], equals).description()
+    == "it should match [0, 1, 2, 3, 4, 5, 6, 7] in order"
+  expect in_order(numbers, numbers, equals).description()
+    == "it should match [0, 1, 2, 3, 4, 5, 6, 7, and 1 more] in order"
+}
+
 // With so few values, lists often share some.
 type Digit = Int where 0 <= it <= 2
 
@@ -100,6 +108,39 @@ test "a near miss points to its field, and a stray is named" {
         [0]: expected to be absent, found Sid
         [2].legs: expected to equal 4, found 3
       """
+}
+
+// The failures that point into an element, without those about the whole list.
+fn misses(outcome: Outcome) -> List<Text> {
+  outcome.failures().filter(failure => not failure.path.is_empty()).map(failure => "{failure}")
+}
+
+test "a leftover element is set against the nearest expectation, and not the first" {
+  expected = [Pet { name: "Kiwi", legs: 2 }, Pet { name: "Rex", legs: 4 }]
+  expect misses(in_any_order([Pet { name: "Rex", legs: 3 }], expected, is_like))
+    == ["[0].legs: expected to equal 4, found 3"]
+}
+
+test "two leftover elements aren't set against the same expectation" {
+  actual = [Pet { name: "Rex", legs: 3 }, Pet { name: "Rex", legs: 5 }]
+  expected = [Pet { name: "Kiwi", legs: 2 }, Pet { name: "Rex", legs: 4 }]
+  expect misses(in_any_order(actual, expected, is_like)) == [
+    "[0].legs: expected to equal 4, found 3",
+    `[1].name: expected to equal "Kiwi", found "Rex"`,
+    "[1].legs: expected to equal 2, found 5",
+  ]
+}
+
+// The first expectation is wrong in one part but three failures, and the second in two of each.
+test "nearness counts the failures inside a group's parts" {
+  expected: List<(List<Int>, Int)> = [([7, 8, 9], 4), ([1, 2, 9], 5)]
+  actual: List<(List<Int>, Int)> = [([1, 2, 3], 4)]
+  outcome = in_any_order(actual, expected, (a, b) => {
+    all_of([at(:field("marks"), in_order(a.0, b.0, equals)), at(:field("year"), equals(a.1, b.1))])
+  })
+
+  expect misses(outcome)
+    == ["[0].marks[2]: expected to equal 9, found 3", "[0].year: expected to equal 5, found 4"]
 }
 
 test "denying any order names the pairing" {

@@ -43,6 +43,40 @@ test "a long text is shown around the difference" {
     == "line 1, column 1001: expected to equal …\"{near_before}Y{near_after}\"…, found …\"{near_before}X{near_after}\"…"
 }
 
+test "a long prefix or suffix is shown around the difference too" {
+  (before, after) = ("a".repeat(1000), "z".repeat(1000))
+  (actual, other) = ("{before}X{after}", "{before}Y{after}")
+  (near_before, near_after) = ("a".repeat(20), "z".repeat(39))
+  found = "found …\"{near_before}X{near_after}\"…"
+  expect starts_with(actual, other).report()
+    == "line 1, column 1001: expected to start with …\"{near_before}Y{near_after}\"…, {found}"
+
+  // The suffix is cut around the end of the character that differs.
+  expect ends_with(actual, other[100..]).report()
+    == "line 1, column 1001: expected to end with …\"{near_before[1..]}Y{near_after}z\"…, {found}"
+}
+
+test "60 bytes are shown whole, and 61 are cut" {
+  sixty = "0123456789".repeat(6)
+  expect negate(contains("{sixty[..59]}!", "!")).failures()[0].found == "\"{sixty[..59]}!\""
+  expect negate(contains("{sixty}!", "!")).failures()[0].found == "…\"{sixty[40..]}!\""
+  expect contains("{sixty}!", "?").failures()[0].found == "\"{sixty}\"…"
+}
+
+test "an ellipsis marks just the ends that were cut" {
+  (twenty, rest) = ("a".repeat(20), "z".repeat(39))
+  expect negate(contains("{twenty}!{rest}z", "!")).failures()[0].found == "\"{twenty}!{rest}\"…"
+  expect negate(contains("a{twenty}!{rest}", "!")).failures()[0].found == "…\"{twenty}!{rest}\""
+}
+
+test "a long text is shown from its start when no one place is at fault" {
+  (long, start) = ("1{"0".repeat(99)}", "\"1{"0".repeat(59)}\"…")
+  expect negate(equals_text(long, long)).report() == "expected not to equal {start}, found {start}"
+  expect contains("", long).report() == "expected to contain {start}, found \"\""
+  expect negate(has_only(long, "digits", char => char.is_digit())).report()
+    == "expected not to have only digits, found {start}"
+}
+
 // é and è share their first byte, and é and ũ their last.
 const alphabet: List<Char> = ['a', 'é', 'è', 'ũ', '\n', '🦆']
 type Letter = Int where 0 <= it < 6
