@@ -33,7 +33,6 @@ fn Outcome.add_failures(self, edit path: List<Step>, edit failures: List<Failure
   match @node {
     :check(leaf) =>
       failures.push(Failure { path: copy path, expected: leaf.expectation, found: leaf.found })
-    :group(joint, []) => failures.push(no_alternatives(joint, path))
     :group(_, parts) => for done, part in parts {
       invariant (failures.size == (old failures).size)
         == every earlier in parts[..done] { earlier.passed }
@@ -54,16 +53,11 @@ spec fn is_blamed_below(outcome: Outcome, path: [Step], failure: Failure) -> Boo
     and is_blamed(outcome, failure.path[path.size..], failure.expected, failure.found)
 }
 
-// Whether `path` leads through nothing but failed nodes to a failed check with these words, or to a
-// choice with no alternatives.
+// Whether `path` leads through nothing but failed nodes to a failed check with these words.
 pub spec fn is_blamed(outcome: Outcome, path: [Step], expected: Expectation, found: Str) -> Bool {
   not outcome.passed and match outcome.node {
     :check(leaf) => path.size == 0 and expected == leaf.expectation and found == leaf.found
-    :group(_, parts) => if parts.size == 0 {
-      path.size == 0
-    } else {
-      any part in parts { is_blamed(part, path, expected, found) }
-    }
+    :group(_, parts) => any part in parts { is_blamed(part, path, expected, found) }
     :at(step, inner) =>
       path.size > 0 and path[0] == step and is_blamed(inner, path[1..], expected, found)
     :described(_, inner) => is_blamed(inner, path, expected, found)
@@ -87,15 +81,6 @@ pub fn path_text(path: [Step]) -> Text {
   }
 
   text
-}
-
-// A choice among no alternatives fails with no check to blame, so it's given a reason of its own.
-fn no_alternatives(joint: Joint, path: [Step]) -> Failure {
-  Failure {
-    path,
-    expected: Expectation { phrase: joint.phrase_if_empty },
-    found: joint.found_if_empty,
-  }
 }
 
 fn failure_line(path: [Step], expected: Expectation, found: Str) -> Text {

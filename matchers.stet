@@ -25,16 +25,18 @@ pub type Step = field(Text) | case(Text) | index(Size) | key(Text) | position(Po
 // column counts Chars.
 pub data Position { offset: Size, line: Int, column: Int }
 
-// How a group's verdict follows from those of its parts, and how it's worded if it has none.
+// How a group's verdict follows from those of its parts, and the words of the check that stands
+// for it if it has none.
 pub table Joint | needs_all: Bool | phrase_if_empty: Str          | found_if_empty: Str {
-  all_of        | true            | "be anything"                 | "no checks"
+  all_of        | true            | "be anything"                 | "a value"
   any_of        | false           | "match an alternative"        | "no alternatives"
   every_element | true            | "have only matching elements" | "no elements"
   some_element  | false           | "have a matching element"     | "no elements"
 }
 
 // There's no case for negation, which `negate` pushes down to the checks. So whatever reads a tree
-// can take each node's verdict at face value.
+// can take each node's verdict at face value. A group is never empty, so every branch ends in a
+// check.
 pub type Node =
   | check(Check)
   | group(Joint, List<Outcome>)
@@ -48,6 +50,7 @@ pub data Check { expectation: Expectation, is_true: Bool, found: Text }
 // reasons for a failure.
 pub type Outcome { pub readonly passed: Bool, pub readonly node: Node }
   claim @passed == verdict(@node)
+  claim if @node is :group(_, parts) { parts.size > 0 }
 
 Outcome is Equal
 
@@ -109,7 +112,7 @@ pub fn any_of(take parts: List<Outcome>) -> Outcome {
 pub fn none_of(take parts: List<Outcome>) -> Outcome {
   claim result.passed == every part in old parts { not part.passed }
 
-  negate(any_of(parts))
+  all_of(negate_each(parts))
 }
 
 pub fn Outcome.and(take self, take other: Outcome) -> Outcome {
@@ -162,7 +165,13 @@ pub fn Outcome.described_as(take self, take phrase: Text) -> Outcome {
   Outcome { passed: @passed, node: :described(Expectation { phrase }, self) }
 }
 
+// With no parts there would be no check to blame, or for a denial to name, so it becomes one
+// itself.
 fn group(joint: Joint, take parts: List<Outcome>) -> Outcome {
+  if parts.is_empty() {
+    return check(joint.needs_all, joint.phrase_if_empty, joint.found_if_empty)
+  }
+
   passed = if joint.needs_all {
     parts.all(part => part.passed)
   } else {
@@ -172,8 +181,18 @@ fn group(joint: Joint, take parts: List<Outcome>) -> Outcome {
   Outcome { passed, node: :group(joint, parts) }
 }
 
+// Whether this is the check that stands for a group of that kind with no parts.
+fn Outcome.has_no_parts(self, joint: Joint) -> Bool {
+  @node is :check(Check { expectation, is_true, found })
+    and is_true == joint.needs_all
+    and not expectation.is_negated
+    and expectation.phrase == joint.phrase_if_empty
+    and found == joint.found_if_empty
+}
+
 // Extends a group of the same kind, so that a long chain of `and` or `or` doesn't make a deep tree.
 fn Outcome.joined(take self, joint: Joint, take other: Outcome) -> Outcome {
+  if @has_no_parts(joint) { return group(joint, [other]) }
   if not (@node is :group(own, _) and own == joint) { return group(joint, [self, other]) }
 
   passed = if joint.needs_all { @passed and other.passed } else { @passed or other.passed }

@@ -178,7 +178,7 @@ fn nearest_pairs(distances: [List<Int>], expectation_count: Size) -> List<Size?>
 fn failure_count(outcome: Outcome) -> Int {
   if outcome.passed { return 0 }
   match outcome.node {
-    :check(_) | :group(_, []) => 1
+    :check(_) => 1
     :group(_, parts) => parts.sum(failure_count)
     :at(_, inner) | :described(_, inner) => failure_count(inner)
   }

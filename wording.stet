@@ -45,7 +45,6 @@ fn Report.add(edit self, outcome: Outcome, indent: Str) {
   if outcome.passed { return }
   match outcome.node {
     :check(leaf) => @add_line(indent, failure_line(@path, leaf.expectation, leaf.found))
-    :group(joint, []) => @add_line(indent, "{no_alternatives(joint, @path)}")
     :group(joint, parts) if joint.needs_all or parts.size == 1 => {
       for part in parts { @add(part, indent) }
     }
@@ -77,7 +76,6 @@ fn Report.add_line(edit self, indent: Str, line: Str) {
 fn describe(outcome: Outcome, edit path: List<Step>, is_nested: Bool) -> Text {
   match outcome.node {
     :check(Check { expectation, .. }) | :described(expectation, _) => should(path, expectation)
-    :group(joint, []) => should(path, Expectation { phrase: joint.phrase_if_empty })
     :group(:all_of | :any_of, [only]) => describe(only, edit path, is_nested)
     :group(joint, parts) => {
       text = match joint {

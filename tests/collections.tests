@@ -41,6 +41,16 @@ test "an empty list has no element to blame, so it's blamed itself" {
     == "dice: expected to have a matching element, found no elements"
 }
 
+test "denying that every element of an empty list matches names the list" {
+  outcome = negate(at(:field("dice"), every_element(no_numbers, n => at_least(n, 0))))
+  expect outcome.report() == "dice: expected not to have only matching elements, found no elements"
+  expect outcome.description() == "dice should not have only matching elements"
+  expect negate(every_entry(Map<Text, Int>(), (_, n) => at_least(n, 0))).report()
+    == "expected not to have only matching elements, found no elements"
+  expect negate(some_element(no_numbers, n => at_least(n, 0))).report()
+    == "passed: it should not have a matching element"
+}
+
 test "a description says once what's asked of the elements" {
   dice = at(:field("dice"), every_element([1, 9, 3], n => at_least(n, 1).and(at_most(n, 6))))
   expect dice.description()
@@ -95,6 +105,9 @@ test "a map's entries are described as a list's elements are, even if it has non
 test "every and some follow Boolean logic" (formulas: List<Formula>) {
   expect every_element(formulas, run).passed == formulas.all(is_true)
   expect some_element(formulas, run).passed == formulas.any(is_true)
+
+  // An empty list is named itself, in words that are tested above.
+  if formulas.is_empty() { return }
   expect negate(every_element(formulas, run))
     == some_element(formulas, formula => negate(run(formula)))
   expect negate(some_element(formulas, run))

@@ -48,9 +48,8 @@ pub fn reasons(formula: Formula, wanted: Bool = true, path: Str = "") -> List<Te
       "{prefix}expected {if wanted { "to" } else { "not to" }} be {n}, found value {n}",
     ]
     :denied(inner) => reasons(inner, not wanted, path)
-    :all([]) | :any([]) | :neither([]) => [
-      "{prefix}expected to match an alternative, found no alternatives",
-    ]
+    :all([]) | :neither([]) => ["{prefix}expected not to be anything, found a value"]
+    :any([]) => ["{prefix}expected to match an alternative, found no alternatives"]
     :all(parts) | :any(parts) => parts.flat_map(part => reasons(part, wanted, path))
     :neither(parts) => parts.flat_map(part => reasons(part, not wanted, path))
     // A chain that starts from an empty group of its own kind fills that group.
@@ -62,11 +61,11 @@ pub fn reasons(formula: Formula, wanted: Bool = true, path: Str = "") -> List<Te
   }
 }
 
-fn is_empty_group(formula: Formula, needs_all: Bool) -> Bool {
+fn is_empty_group(formula: Formula, needs_all: Bool, is_denied: Bool = false) -> Bool {
   match formula {
-    :all([]) | :neither([]) => needs_all
-    :any([]) => not needs_all
-    :denied(inner) => is_empty_group(inner, not needs_all)
+    :all([]) | :neither([]) => needs_all and not is_denied
+    :any([]) => not needs_all and not is_denied
+    :denied(inner) => is_empty_group(inner, needs_all, not is_denied)
     else => false
   }
 }

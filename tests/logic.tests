@@ -14,6 +14,11 @@ test "negating twice gives back the same tree" (formula: Formula) {
 test "De Morgan's laws give the same tree on both sides" (formulas: List<Formula>) {
   parts = formulas.map(run)
   denials = parts.map(part => negate(part))
+  expect negate(all_of(parts)).passed == any_of(denials).passed
+  expect negate(any_of(parts)).passed == all_of(denials).passed
+
+  // An empty group is a check, whose denial names it. wording.tests has the words.
+  if parts.is_empty() { return }
   expect negate(all_of(parts)) == any_of(denials)
   expect negate(any_of(parts)) == all_of(denials)
 }
@@ -22,6 +27,18 @@ test "the order of the parts doesn't change the verdict" (formulas: List<Formula
   parts = formulas.map(run)
   expect any_of(parts.reversed()).passed == any_of(parts).passed
   expect all_of(parts.reversed()).passed == all_of(parts).passed
+}
+
+test "none_of denies each part, as denying any_of does" (first: Formula, second: Formula) {
+  parts = [run(first), run(second)]
+  expect none_of(parts) == negate(any_of(parts))
+}
+
+test "a chain that starts from an empty group leaves that out" {
+  even = check(false, "be even", "3")
+  expect all_of([]).and(even) == all_of([even]) and none_of([]).and(even) == all_of([even])
+  expect any_of([]).or(even) == any_of([even])
+  expect all_of([]).or(even).passed and not any_of([]).and(negate(even)).passed
 }
 
 test "a long chain stays flat" {

@@ -51,7 +51,9 @@ test "a choice inside a choice is indented under its bullet" {
 
 test "empty groups have words too" {
   expect all_of([]).report() == "passed: it should be anything"
-  expect negate(all_of([])).report() == "expected to match an alternative, found no alternatives"
+  expect negate(all_of([])).report() == "expected not to be anything, found a value"
+  expect any_of([]).report() == "expected to match an alternative, found no alternatives"
+  expect negate(any_of([])).report() == "passed: it should not match an alternative"
 }
 
 test "verify fails with the report" {
