@@ -15,7 +15,8 @@ pub fn field<Record, Part>(
 }
 
 // Passes if `variant` is in one case and what that holds matches. `get` returns what the case
-// holds, or none for any other case.
+// holds, or none for any other case. If `matcher` asks nothing, as `all_of([])` does, this is
+// `is_case`.
 pub fn in_case<Variant, Part>(
   variant: Variant,
   name: Str,
@@ -24,7 +25,9 @@ pub fn in_case<Variant, Part>(
   show: fn(Variant) -> Text = shown,
 ) -> Outcome {
   part = get(variant) else return check(false, "be the case {name}", show(variant))
-  at(:case(name), matcher(part))
+  outcome = matcher(part)
+  if outcome.has_no_parts(:all_of) { return check(true, "be the case {name}", show(variant)) }
+  at(:case(name), outcome)
 }
 
 // Passes if `variant` is in one case, whatever that holds. It takes the same `get` as `in_case`.
@@ -37,9 +40,12 @@ pub fn is_case<Variant, Part>(
   check(get(variant) is not none, "be the case {name}", show(variant))
 }
 
-// Passes if there's a value, and it matches.
+// Passes if there's a value, and it matches. If `matcher` asks nothing, as `all_of([])` does, then
+// all that matched is that it's there, so that's what a denial names.
 pub fn present<T>(optional: read T?, matcher: fn(T) -> Outcome) -> Outcome {
-  if optional is some(value) { matcher(value) } else { check(false, "be present", "none") }
+  value = optional else return check(false, "be present", "none")
+  outcome = matcher(value)
+  if outcome.has_no_parts(:all_of) { check(true, "be present", "a value") } else { outcome }
 }
 
 pub fn absent<T>(optional: read T?, show: fn(T) -> Text = shown) -> Outcome {

@@ -1,6 +1,6 @@
 import matchers {
-  Outcome, at, at_least, at_most, element, entry, equals, every_element, every_entry, has_size,
-  is_empty, negate, some_element, some_entry,
+  Outcome, all_of, none_of, at, at_least, at_most, element, entry, equals, every_element,
+  every_entry, has_size, is_empty, negate, some_element, some_entry,
 }
 import ./formulas { Formula, is_true, run }
 
@@ -75,6 +75,18 @@ test "a map's paths have its keys" {
     == `["bolts"]: expected to be at least 1, found 0`
   expect negate(some_entry(stock, (name, _) => equals(name, "nuts"))).report()
     == `["nuts"]: expected not to equal "nuts", found "nuts"`
+}
+
+test "denying an entry or an element, whatever it is, says that it's there" {
+  user = Map<Text, Text>.of_pairs([("password", "hunter2")])
+  anything = each(all_of([]), none_of([]))
+  expect negate(entry(user, "password", _ => anything)).report()
+    == `["password"]: expected not to be present, found a value`
+  expect negate(entry(user, "pin", _ => anything)).passed
+  expect negate(entry(user, each("password", "pin"), _ => anything, _ => "key")).description()
+    == "[key] should not be present"
+  expect negate(element([5, 6], 1, _ => anything)).report()
+    == "[1]: expected not to be present, found a value"
 }
 
 test "a map's keys can be shown another way" {

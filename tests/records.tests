@@ -57,6 +57,16 @@ test "a case can be matched whatever it holds" {
     == "expected not to be the case card, found a card"
 }
 
+test "if nothing is asked of a value, a denial names the case or that it's there" {
+  sale = Sale { ..by_card(5), discount: 3 }
+  expect negate(in_case(sale.payment, "card", as_card, _ => all_of([]), _ => "a card")).report()
+    == "expected not to be the case card, found a card"
+  expect negate(present(sale.discount, _ => all_of([]))).report()
+    == "expected not to be present, found a value"
+  expect negate(field(sale, "buyer", buyer_of, _ => all_of([]))).report()
+    == "buyer: expected not to be anything, found a value"
+}
+
 test "every field that's wrong is reported" {
   sale = by_card(5)
   outcome = all_of([
