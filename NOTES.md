@@ -17,7 +17,7 @@
 - If `present`, `entry` or `element` asks nothing of the value, by `all_of([])` or `none_of([])`, its denial says "expected not to be present, found a value", without showing it. `in_case` names the case.
 - A description covers only the checks that ran. It can't say what would have been asked of an empty list's elements, a missing value or another case, so use `described_as` where that matters.
 - `failures()` lists every failed alternative, though mending one would do. Only the report and the tree show which are alternatives.
-- A NaN fails every comparison, so it passes every negated one.
+- A NaN fails every comparison, so it passes every negated one. Nothing is within a NaN or a negative tolerance.
 - Indexes and byte offsets count from 0. Lines and columns count from 1, a line ends at LF, and a column is a Char. Text is compared exactly, with no folding or normalizing.
 - A text matcher points to one position: the first at fault, or for `ends_with` the last. If no one position is at fault, as when `contains` finds nothing, the path ends at the text.
 - A text matcher shows a text of 60 bytes whole. Of a longer one it shows at most 60, starting up to 20 before that position. A heading lists 8 expectations and counts the rest. Neither affects a verdict.

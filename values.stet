@@ -93,6 +93,6 @@ pub fn between<T>(
 
 // An infinity is close to itself, though the difference is NaN. A NaN is close to nothing.
 pub fn close_to(actual: F64, expected: F64, tolerance: F64) -> Outcome {
-  is_close = actual == expected or (actual - expected).abs() <= tolerance
-  check(is_close, "be within {tolerance} of {expected}", "{actual}")
+  distance = if actual == expected { 0.0 } else { (actual - expected).abs() }
+  check(distance <= tolerance, "be within {tolerance} of {expected}", "{actual}")
 }

@@ -82,6 +82,11 @@ test "close_to includes its tolerance, on both sides" {
   expect close_to(F64.infinity(), F64.infinity(), 0.0).passed
 }
 
+test "nothing is within a NaN or a negative tolerance, even of itself" {
+  x = each(1.0, F64.infinity())
+  expect not close_to(x, x, each(0.0 / 0.0, -1.0)).passed
+}
+
 test "bytes and characters are shown too" {
   letter: Ascii = 'a'
   expect equals(u8(7), 8).report() == "expected to equal 8, found 7"
