@@ -17,6 +17,13 @@ pub fn Outcome.failures(self) -> List<Failure> {
     is_blamed(self, failure.path, failure.expected, failure.found)
   }
 
+  // None is left off, and none is listed more often than it failed.
+  claim every failure: Failure {
+    if is_blamed(self, failure.path, failure.expected, failure.found) { result.has(failure) }
+  }
+
+  claim result.size == blamed_count(self)
+
   var path = List<Step>(), failures = List<Failure>()
   @add_failures(edit path, edit failures)
   failures
@@ -28,6 +35,11 @@ fn Outcome.add_failures(self, edit path: List<Step>, edit failures: List<Failure
   claim path == old path
   claim (old failures).is_prefix_of(failures) and (failures.size == (old failures).size) == @passed
   claim every i in (old failures).size..failures.size { is_blamed_below(self, path, failures[i]) }
+  claim every failure: Failure {
+    if is_blamed_below(self, path, failure) { failures.has(failure) }
+  }
+
+  claim failures.size == (old failures).size + blamed_count(self)
 
   if @passed { return }
   match @node {
@@ -36,6 +48,12 @@ fn Outcome.add_failures(self, edit path: List<Step>, edit failures: List<Failure
     :group(_, parts) => for done, part in parts {
       invariant (failures.size == (old failures).size)
         == every earlier in parts[..done] { earlier.passed }
+      invariant failures.size == (old failures).size + parts[..done].sum(blamed_count)
+      invariant every failure: Failure {
+        every earlier in parts[..done] {
+          if is_blamed_below(earlier, path, failure) { failures.has(failure) }
+        }
+      }
 
       part.add_failures(edit path, edit failures)
     }
@@ -61,6 +79,16 @@ pub spec fn is_blamed(outcome: Outcome, path: [Step], expected: Expectation, fou
     :at(step, inner) =>
       path.size > 0 and path[0] == step and is_blamed(inner, path[1..], expected, found)
     :described(_, inner) => is_blamed(inner, path, expected, found)
+  }
+}
+
+// How many failed checks there are with nothing but failed nodes above them.
+pub spec fn blamed_count(outcome: Outcome) -> Int {
+  if outcome.passed { return 0 }
+  match outcome.node {
+    :check(_) => 1
+    :group(_, parts) => parts.sum(part => blamed_count(part))
+    :at(_, inner) | :described(_, inner) => blamed_count(inner)
   }
 }
 

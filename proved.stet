@@ -1,8 +1,9 @@
 // The laws that relate several calls. This file is only here for its proofs, and the package's
 // users can't import it.
 import ./matchers {
-  Outcome, all_of, any_of, are_opposites, at_least, at_most, between, check, equals, every_element,
-  greater_than, in_any_order, includes, less_than, negate, some_element,
+  Expectation, Failure, Outcome, Step, all_of, any_of, are_opposites, at_least, at_most, between,
+  check, equals, every_element, greater_than, in_any_order, includes, is_blamed, less_than, negate,
+  some_element,
 }
 
 pub proof fn negating_twice_changes_nothing(outcome: Outcome) {
@@ -26,6 +27,49 @@ proof fn opposite_of_opposite(a: Outcome, b: Outcome, c: Outcome) {
 
   if a.node is :group(_, xs) and b.node is :group(_, ys) and c.node is :group(_, zs) {
     prove every i in 0..xs.size { xs[i] == zs[i] } by { opposite_of_opposite(xs[i], ys[i], zs[i]) }
+  }
+}
+
+// Whether `path` leads through nothing but nodes that passed to a check that did, which found
+// `found`, and which asked for the opposite of `denial`.
+pub spec fn has_matched(outcome: Outcome, path: [Step], denial: Expectation, found: Str) -> Bool {
+  outcome.passed and match outcome.node {
+    :check(leaf) => path.size == 0 and denial.denies(leaf.expectation) and found == leaf.found
+    :group(_, parts) => any part in parts { has_matched(part, path, denial, found) }
+    :at(step, inner) =>
+      path.size > 0 and path[0] == step and has_matched(inner, path[1..], denial, found)
+    :described(_, inner) => has_matched(inner, path, denial, found)
+  }
+}
+
+pub proof fn a_denial_names_what_matched(outcome: Outcome, failure: Failure) {
+  claim negate(outcome).failures().has(failure)
+    == has_matched(outcome, failure.path, failure.expected, failure.found)
+
+  blame_of_opposite(outcome, negate(outcome), failure.path, failure.expected, failure.found)
+}
+
+proof fn blame_of_opposite(a: Outcome, b: Outcome, path: [Step], denial: Expectation, found: Str) {
+  require are_opposites(a, b)
+
+  claim b.passed == not a.passed
+  claim is_blamed(b, path, denial, found) == has_matched(a, path, denial, found)
+
+  if a.node is :at(_, x) and b.node is :at(_, y) {
+    blame_of_opposite(x, y, path[min(1, path.size)..], denial, found)
+  }
+
+  if a.node is :described(_, x) and b.node is :described(_, y) {
+    blame_of_opposite(x, y, path, denial, found)
+  }
+
+  if a.node is :group(_, xs) and b.node is :group(_, ys) {
+    prove every i in 0..xs.size {
+      ys[i].passed == not xs[i].passed
+        and is_blamed(ys[i], path, denial, found) == has_matched(xs[i], path, denial, found)
+    } by {
+      blame_of_opposite(xs[i], ys[i], path, denial, found)
+    }
   }
 }
 

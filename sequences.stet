@@ -176,6 +176,8 @@ fn nearest_pairs(distances: [List<Int>], expectation_count: Size) -> List<Size?>
 
 // This is `failures().size`, without building them.
 fn failure_count(outcome: Outcome) -> Int {
+  claim result == blamed_count(outcome)
+
   if outcome.passed { return 0 }
   match outcome.node {
     :check(_) => 1

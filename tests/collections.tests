@@ -1,6 +1,6 @@
 import matchers {
-  Outcome, all_of, none_of, at, at_least, at_most, element, entry, equals, every_element,
-  every_entry, has_size, is_empty, negate, some_element, some_entry,
+  Outcome, all_of, at, at_least, at_most, element, entry, equals, every_element, every_entry,
+  has_size, is_empty, negate, none_of, some_element, some_entry,
 }
 import ./formulas { Formula, is_true, run }
 
