@@ -1,6 +1,7 @@
 // The real matchers, nested in one another and denied, on generated data.
 import matchers { Outcome, Step, negate }
 import random
+import ./model { judge }
 import ./patterns { Pattern, Value, random_pattern, random_value, run, sketch }
 
 fn samples(seed: u64) -> List<(Value, Pattern)> {
@@ -81,4 +82,22 @@ test "a report has each failure on a line, and a description is one line" (seed:
       == outcome.failures().map(failure => "{failure}")
     expect outcome.description().lines().size == 1
   }
+}
+
+test "the verdict and the failures are exactly the model's" (seed: u64) {
+  for (value, pattern) in samples(seed) {
+    (outcome, ruling) = (run(value, pattern), judge(value, pattern))
+    expect outcome.passed == ruling.is_true
+    if ruling.is_exact { expect failing(outcome).failures() == ruling.reasons }
+  }
+}
+
+// Otherwise a change to the generator could leave the tests above with little to look at.
+test "the samples pass and fail, go deep, and mostly have one right answer" {
+  rulings = List
+    .filled_by(25, seed => samples(u64(seed)))
+    .flat_map(batch => batch.map(((value, pattern)) => judge(value, pattern)))
+  expect 300 <= rulings.count(ruling => ruling.is_true) <= 700
+  expect rulings.count(ruling => ruling.is_exact) >= 900
+  expect rulings.count(ruling => ruling.reasons.any(reason => reason.path.size >= 5)) >= 50
 }
