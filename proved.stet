@@ -1,9 +1,10 @@
 // The laws that relate several calls. This file is only here for its proofs, and the package's
 // users can't import it.
 import ./matchers {
-  Expectation, Failure, Outcome, Step, all_of, any_of, are_opposites, at_least, at_most, between,
-  check, equals, every_element, greater_than, in_any_order, includes, is_blamed, less_than, negate,
-  some_element,
+  Expectation, Failure, Outcome, Step, absent, all_of, any_of, are_opposites, at_least, at_most,
+  between, check, element, entry, equals, every_element, every_entry, field, greater_than,
+  in_any_order, in_case, includes, is_blamed, is_case, less_than, negate, present, some_element,
+  some_entry,
 }
 
 pub proof fn negating_twice_changes_nothing(outcome: Outcome) {
@@ -114,4 +115,119 @@ pub fn in_any_order_by_table(actual: [Int], expected: [Int], accepted: Set<(Int,
 
 pub fn includes_by_table(actual: [Int], expected: [Int], accepted: Set<(Int, Int)>) -> Outcome {
   includes(actual, expected, (a, b) => looked_up(accepted, a, b))
+}
+
+// The laws below give each matcher values that are already outcomes, and a matcher that returns
+// them as they are. So they hold whatever is nested inside.
+fn itself(outcome: Outcome) -> Outcome { outcome }
+fn if_held(held: Outcome?) -> Outcome? { held }
+fn key_text(key: Text) -> Text { key }
+
+// Whether the outcome gives this reason: as a failure of its own, or of its denial if it passed.
+pub spec fn gives(outcome: Outcome, path: [Step], expected: Expectation, found: Str) -> Bool {
+  is_blamed(outcome, path, expected, found) or has_matched(outcome, path, expected, found)
+}
+
+spec fn is_reason(outcome: Outcome, failure: Failure) -> Bool {
+  gives(outcome, failure.path, failure.expected, failure.found)
+}
+
+// The failure is one of `inner`'s reasons, with `step` at the start of its path.
+spec fn is_reason_at(step: Step, inner: Outcome, failure: Failure) -> Bool {
+  failure.path.size > 0
+    and failure.path[0] == step
+    and gives(inner, failure.path[1..], failure.expected, failure.found)
+}
+
+pub proof fn reasons_are_what_is_listed(outcome: Outcome, failure: Failure) {
+  claim is_reason(outcome, failure)
+    == (outcome.failures().has(failure) or negate(outcome).failures().has(failure))
+
+  a_denial_names_what_matched(outcome, failure)
+}
+
+pub proof fn field_adds_its_name(inner: Outcome, name: Str, failure: Failure) {
+  spec outcome = field(inner, name, itself, itself)
+
+  claim outcome.passed == inner.passed
+  claim is_reason(outcome, failure) == is_reason_at(:field(name), inner, failure)
+}
+
+pub proof fn in_case_adds_its_name(held: Outcome?, name: Str, failure: Failure) {
+  spec outcome = in_case(held, name, if_held, itself, _ => "shown")
+
+  claim outcome.passed == (held is some(inner) and inner.passed)
+  claim is_case(held, name, if_held, _ => "shown").passed == (held is not none)
+  claim if held is some(inner) and inner != all_of([]) {
+    is_reason(outcome, failure) == is_reason_at(:case(name), inner, failure)
+  } else {
+    outcome == is_case(held, name, if_held, _ => "shown")
+  }
+}
+
+pub proof fn present_adds_nothing(held: Outcome?) {
+  spec outcome = present(held, itself)
+
+  claim outcome.passed == (held is some(inner) and inner.passed)
+  claim absent(held, _ => "shown").passed == (held is none)
+  claim if held is some(inner) and inner != all_of([]) {
+    outcome == inner
+  } else {
+    outcome.node is :check(leaf) and leaf.expectation == Expectation { phrase: "be present" }
+  }
+}
+
+pub proof fn element_adds_its_index(parts: [Outcome], index: Size, failure: Failure) {
+  spec outcome = element(parts, index, itself)
+
+  claim outcome.passed == (index < parts.size and parts[index].passed)
+  claim is_reason(outcome, failure)
+    == is_reason_at(:index(index), present(parts.get(index), itself), failure)
+}
+
+pub proof fn entry_adds_its_key(parts: Map<Text, Outcome>, key: Text, failure: Failure) {
+  spec outcome = entry(parts, key, itself, key_text)
+
+  claim outcome.passed == (parts.get(key) is some(part) and part.passed)
+  claim is_reason(outcome, failure)
+    == is_reason_at(:key(key), present(parts.get(key), itself), failure)
+}
+
+// The reasons come from just the elements that agree with the verdict.
+spec fn names_elements(outcome: Outcome, parts: [Outcome], failure: Failure) -> Bool {
+  if parts.size == 0 {
+    return if is_reason(outcome, failure) { failure.path.size == 0 }
+  }
+
+  is_reason(outcome, failure) == any index, part in parts {
+    part.passed == outcome.passed and is_reason_at(:index(index), part, failure)
+  }
+}
+
+pub proof fn every_and_some_add_the_index(parts: [Outcome], failure: Failure) {
+  spec of_every = every_element(parts, itself)
+  spec of_some = some_element(parts, itself)
+
+  claim of_every.passed == every part in parts { part.passed }
+  claim of_some.passed == any part in parts { part.passed }
+  claim names_elements(of_every, parts, failure) and names_elements(of_some, parts, failure)
+}
+
+spec fn names_entries(outcome: Outcome, parts: Map<Text, Outcome>, failure: Failure) -> Bool {
+  if parts.size == 0 {
+    return if is_reason(outcome, failure) { failure.path.size == 0 }
+  }
+
+  is_reason(outcome, failure) == any key, part in parts {
+    part.passed == outcome.passed and is_reason_at(:key(key), part, failure)
+  }
+}
+
+pub proof fn every_and_some_add_the_key(parts: Map<Text, Outcome>, failure: Failure) {
+  spec of_every = every_entry(parts, (_, part) => part, key_text)
+  spec of_some = some_entry(parts, (_, part) => part, key_text)
+
+  claim of_every.passed == every _, part in parts { part.passed }
+  claim of_some.passed == any _, part in parts { part.passed }
+  claim names_entries(of_every, parts, failure) and names_entries(of_some, parts, failure)
 }
