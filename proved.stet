@@ -3,8 +3,8 @@
 import ./matchers {
   Expectation, Failure, Outcome, Step, absent, all_of, any_of, are_opposites, at_least, at_most,
   between, check, element, entry, equals, every_element, every_entry, field, greater_than,
-  in_any_order, in_case, includes, is_blamed, is_case, less_than, negate, present, some_element,
-  some_entry,
+  in_any_order, in_case, in_order, includes, is_blamed, is_case, less_than, negate, present,
+  satisfies, some_element, some_entry,
 }
 
 pub proof fn negating_twice_changes_nothing(outcome: Outcome) {
@@ -93,6 +93,10 @@ pub proof fn comparisons_mean_what_they_say(n: Int, a: Int, b: Int) {
   claim less_than(n, a).passed == (n < a) and at_most(n, a).passed == (n <= a)
   claim greater_than(n, a).passed == (n > a) and at_least(n, a).passed == (n >= a)
   claim between(n, a, b).passed == (a <= n <= b)
+}
+
+pub proof fn satisfies_asks_its_test(n: Int, accepted: Set<Int>) {
+  claim satisfies(n, "be accepted", x => accepted.has(x)).passed == accepted.has(n)
 }
 
 // A function that takes a matcher is proved for the matchers that the package gives it. This one
@@ -230,4 +234,33 @@ pub proof fn every_and_some_add_the_key(parts: Map<Text, Outcome>, failure: Fail
   claim of_every.passed == every _, part in parts { part.passed }
   claim of_some.passed == any _, part in parts { part.passed }
   claim names_entries(of_every, parts, failure) and names_entries(of_some, parts, failure)
+}
+
+// Here an element is a table of its outcome for each expectation.
+fn outcome_for(outcomes: Map<Int, Outcome>, expectation: Int) -> Outcome {
+  outcomes.get(expectation) else all_of([])
+}
+
+// This isn't a lemma, since one would also have to prove that the heading's text can't get too
+// long.
+pub fn in_order_adds_the_index(actual: [Map<Int, Outcome>], expected: [Int]) -> Outcome {
+  claim result.passed
+    == (actual.size == expected.size
+      and every i in 0..actual.size { outcome_for(actual[i], expected[i]).passed })
+
+  claim every i in 0..min(actual.size, expected.size) {
+    names_element(result, i, outcome_for(actual[i], expected[i]))
+  }
+
+  in_order(actual, expected, outcome_for, _ => "shown")
+}
+
+// The reasons at `index` are those of `part` if it agrees with the verdict, and otherwise none.
+spec fn names_element(outcome: Outcome, index: Size, part: Outcome) -> Bool {
+  every failure: Failure {
+    if failure.path.size > 0 and failure.path[0] == :index(index) {
+      is_reason(outcome, failure)
+        == (part.passed == outcome.passed and is_reason_at(:index(index), part, failure))
+    }
+  }
 }

@@ -19,6 +19,14 @@ pub fn in_order<T, E>(
 ) -> Outcome {
   var parts: List<Outcome> = [has_size(actual, expected.size)]
   for index in 0..max(actual.size, expected.size) {
+    invariant parts.size == index + 1 and parts[0].node is :check(_)
+    invariant parts[0].passed == (actual.size == expected.size)
+    invariant every i in 0..index {
+      parts[i + 1].node is :at(step, inner)
+        and step == :index(i)
+        and if i < min(actual.size, expected.size) { inner == matcher(actual[i], expected[i]) }
+    }
+
     outcome = if index >= expected.size {
       surplus(show(actual[index]))
     } else if index >= actual.size {

@@ -41,6 +41,16 @@ test "elements and expectations can be shown another way" {
     """
 }
 
+test "in order, every pair is checked once, even after one has failed" {
+  var seen = List<Int>()
+  outcome = in_order([1, 2, 3], [0, 2, 3], (a, b) => {
+    seen.push(a)
+    equals(a, b)
+  })
+
+  expect not outcome.passed and seen == [1, 2, 3]
+}
+
 test "an expectation needn't have the elements' type" {
   names: List<Text> = ["Ann", "Bo"]
   expect in_order(names, ["Ann", "Bo"], equals).passed
