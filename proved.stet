@@ -2,9 +2,9 @@
 // users can't import it.
 import ./matchers {
   Expectation, Failure, Outcome, Step, absent, all_of, any_of, are_opposites, at_least, at_most,
-  between, check, element, entry, equals, every_element, every_entry, field, greater_than,
-  in_any_order, in_case, in_order, includes, is_blamed, is_case, less_than, negate, present,
-  satisfies, some_element, some_entry,
+  between, check, element, entry, equals, every_element, every_entry, field, greater_than, has_only,
+  in_any_order, in_case, in_order, includes, is_blamed, is_case, less_than, negate, pointed_offset,
+  present, satisfies, some_element, some_entry,
 }
 
 pub proof fn negating_twice_changes_nothing(outcome: Outcome) {
@@ -263,4 +263,12 @@ spec fn names_element(outcome: Outcome, index: Size, part: Outcome) -> Bool {
         == (part.passed == outcome.passed and is_reason_at(:index(index), part, failure))
     }
   }
+}
+
+pub fn has_only_asks_of_each(text: Str, allowed: Set<Char>) -> Outcome {
+  claim result.passed == every char in text.chars { allowed.has(char) }
+  claim result.passed or pointed_offset(result, text) is not none
+  claim never panics
+
+  has_only(text, "allowed ones", char => allowed.has(char))
 }

@@ -8,6 +8,9 @@ const excerpt_size = 60
 // A failure points to the first character that differs, or to where one of the texts ends.
 pub fn equals_text(actual: Str, expected: Str) -> Outcome {
   claim result.passed == (actual == expected)
+  claim result.passed
+    or pointed_offset(result, actual) is some(offset) and part_ways_at(actual, expected, offset)
+  claim never panics
 
   if actual == expected {
     return check(true, "equal {excerpt(expected, 0)}", excerpt(actual, 0))
@@ -20,6 +23,9 @@ pub fn equals_text(actual: Str, expected: Str) -> Outcome {
 // A failure points to the first character that differs, or to the end of a text that's too short.
 pub fn starts_with(actual: Str, prefix: Str) -> Outcome {
   claim result.passed == actual.starts_with(prefix)
+  claim pointed_offset(result, actual) is some(offset)
+    and if result.passed { offset == 0 } else { part_ways_at(actual, prefix, offset) }
+  claim never panics
 
   is_true = actual.starts_with(prefix)
   offset = if is_true { 0 } else { actual.common_prefix(prefix).size }
@@ -30,6 +36,9 @@ pub fn starts_with(actual: Str, prefix: Str) -> Outcome {
 // If it's negated, it points to where the suffix begins.
 pub fn ends_with(actual: Str, suffix: Str) -> Outcome {
   claim result.passed == actual.ends_with(suffix)
+  claim pointed_offset(result, actual) is some(offset)
+    and if result.passed { offset == actual.size - suffix.size }
+  claim never panics
 
   is_true = actual.ends_with(suffix)
   shared = actual.common_suffix(suffix).size
@@ -41,6 +50,14 @@ pub fn ends_with(actual: Str, suffix: Str) -> Outcome {
 // If it's negated, a failure points to the first place where `part` occurs.
 pub fn contains(actual: Str, part: Str) -> Outcome {
   claim result.passed == actual.contains(part)
+  claim if pointed_offset(result, actual) is some(offset) {
+    appears_at(actual, part, offset)
+      and every earlier in 0..offset { not appears_at(actual, part, earlier) }
+  } else {
+    not result.passed
+  }
+
+  claim never panics
 
   phrase = "contain {excerpt(part, 0)}"
   offset = actual.find_bytes(part) else return check(false, phrase, excerpt(actual, 0))
@@ -55,12 +72,18 @@ pub fn has_only(actual: Str, kind: Str, is_allowed: fn(Char) -> Bool) -> Outcome
 
 // Passes if the text is empty or all whitespace, in the sense of `Str.is_blank`.
 pub fn is_blank(actual: Str) -> Outcome {
+  claim never panics
+
   check_chars(actual, "be blank", char => "{char}".is_blank())
 }
 
 fn check_chars(text: Str, take phrase: Text, is_allowed: fn(Char) -> Bool) -> Outcome {
   var offset = 0
   for char in text.chars {
+    invariant text.is_boundary(offset) and _rest == text[offset..]
+    invariant (every each_char in text.chars { is_allowed(each_char) })
+      == every later in _rest.chars { is_allowed(later) }
+
     if not is_allowed(char) { return check_at(text, offset, false, phrase) }
     offset += char.utf8_size()
   }
@@ -75,6 +98,8 @@ fn check_at(text: Str, offset: Size, is_true: Bool, take phrase: Text) -> Outcom
 }
 
 fn position_in(text: Str, offset: Size) -> Position {
+  claim result.offset == offset and is_place_in(text, result)
+
   before = text[..offset]
   last_line = before.cut_last('\n').1 else before
   Position { offset, line: before.count("\n") + 1, column: last_line.char_count() + 1 }
@@ -89,4 +114,27 @@ fn excerpt(text: Str, offset: Size) -> Text {
   opening = if start > 0 { "…" } else { "" }
   closing = if start + kept.size < text.size { "…" } else { "" }
   "{opening}{shown(kept)}{closing}"
+}
+
+// The offset that an outcome points to, if its line and its column are that offset's in `text`.
+pub spec fn pointed_offset(outcome: Outcome, text: [u8]) -> Int? {
+  :at(:position(position), _) = outcome.node else return none
+  if is_place_in(text, position) { Int(position.offset) } else { none }
+}
+
+pub spec fn is_place_in(text: [u8], position: Position) -> Bool {
+  if not text.is_boundary(position.offset) { return false }
+  before = text[..position.offset]
+  line_start = (before.find_last('\n') else -1) + 1
+  position.line == 1 + before.count(byte => byte == '\n')
+    and position.column == 1 + before[line_start..].char_count()
+}
+
+// The texts are the same up to `offset`. There one of them ends, or they differ within 4 bytes, the
+// size of the longest character. std doesn't claim enough of `common_prefix` to say more.
+pub spec fn part_ways_at(a: [u8], b: [u8], offset: Int) -> Bool {
+  size = min(a.size, b.size)
+  0 <= offset <= size
+    and a[..offset] == b[..offset]
+    and (offset == size or any i in offset..min(offset + 4, size) { a[i] != b[i] })
 }
