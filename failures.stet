@@ -6,7 +6,11 @@ part of matchers
 pub data Failure { path: List<Step>, expected: Expectation, found: Text }
 
 Failure is Shown {
-  fn text(self) -> Text { failure_line(@path, @expected, @found) }
+  fn text(self) -> Text {
+    claim is_plain_line(result)
+
+    failure_line(@path, @expected, @found)
+  }
 }
 
 // Lists the checks that are responsible for a failure, in the order they were given. If every
@@ -122,6 +126,8 @@ fn about(path: [Step], message: Str) -> Text {
 
 // Escapes whatever could start a new line or control a terminal, since the data isn't trusted.
 fn printable(text: Str) -> Text {
+  claim is_plain_line(result)
+
   var escaped = ""
   for char in text.chars {
     match char {
@@ -134,4 +140,9 @@ fn printable(text: Str) -> Text {
   }
 
   escaped
+}
+
+// There's no ASCII control character, such as a line break or an escape.
+pub spec fn is_plain_line(text: [u8]) -> Bool {
+  every byte in text { byte >= ' ' and byte != 0x7f }
 }

@@ -23,25 +23,60 @@ pub fn Outcome.verify(self) fails Mismatch {
 // Explains the result. A failure has a line for each of `failures`, with alternatives listed under
 // a heading. A pass has one line, which gives the description.
 pub fn Outcome.report(self) -> Text {
+  // No text can add a line, since the number of them follows from the tree's shape alone.
+  claim break_count(result) + 1 == if @passed { 1 } else { line_count(self) }
+
   if @passed { return "passed: {@description()}" }
 
   var report = Report {}
   report.add(self, indent: "")
+  proof breaks_between(report.lines)
   report.lines.join("\n")
 }
 
 // Says what was expected, in one line, as in
 // `age should be at least 18 or guardian should be present`.
 pub fn Outcome.description(self) -> Text {
+  claim is_plain_line(result)
+
   var path = List<Step>()
   printable(describe(self, edit path, is_nested: false))
 }
 
+// A failed check has a line, and so does the heading of a failed choice or of a phrase of your own.
+pub spec fn line_count(outcome: Outcome) -> Int {
+  claim if outcome.passed { result == 0 } else { result > 0 }
+
+  if outcome.passed { return 0 }
+  match outcome.node {
+    :check(_) => 1
+    :group(joint, parts) => parts.sum(part => line_count(part))
+      + if joint.needs_all or parts.size == 1 { 0 } else { 1 }
+    :at(_, inner) => line_count(inner)
+    :described(_, inner) => 1 + line_count(inner)
+  }
+}
+
+proof fn breaks_between(lines: [Text]) {
+  require lines.size > 0, every line in lines { is_plain_line(line) }
+
+  claim break_count(lines.join("\n")) == lines.size - 1
+
+  if lines.size > 1 { breaks_between(lines[..lines.size - 1]) }
+}
+
+pub spec fn break_count(text: [u8]) -> Int { text.count(byte => byte == '\n') }
+
 // `path` leads to the outcome that's being added. `has_bullet` says that the next line begins an
 // alternative.
 type Report { path: List<Step> = [], lines: List<Text> = [], has_bullet: Bool = false }
+  claim every line in @lines { is_plain_line(line) }
 
 fn Report.add(edit self, outcome: Outcome, indent: Str) {
+  proved require is_plain_line(indent)
+
+  claim @lines.size == (old @lines).size + line_count(outcome)
+
   if outcome.passed { return }
   match outcome.node {
     :check(leaf) => @add_line(indent, failure_line(@path, leaf.expectation, leaf.found))
@@ -68,6 +103,8 @@ fn Report.add(edit self, outcome: Outcome, indent: Str) {
 }
 
 fn Report.add_line(edit self, indent: Str, line: Str) {
+  proved require is_plain_line(indent), is_plain_line(line)
+
   @lines.push(if @has_bullet { "{indent.trim_suffix("  ")}- {line}" } else { "{indent}{line}" })
   @has_bullet = false
 }
