@@ -51,6 +51,9 @@ pub data Check { expectation: Expectation, is_true: Bool, found: Text }
 pub type Outcome { pub readonly passed: Bool, pub readonly node: Node }
   claim @passed == verdict(@node)
   claim if @node is :group(_, parts) { parts.size > 0 }
+  claim if @node is :group(:every_element | :some_element, parts) {
+    every part in parts { part.node is :at(_, _) }
+  }
 
 Outcome is Equal
 
@@ -168,6 +171,8 @@ pub fn Outcome.described_as(take self, take phrase: Text) -> Outcome {
 // With no parts there would be no check to blame, or for a denial to name, so it becomes one
 // itself.
 fn group(joint: Joint, take parts: List<Outcome>) -> Outcome {
+  proved require joint is :all_of | :any_of or every part in parts { part.node is :at(_, _) }
+
   if parts.is_empty() {
     return check(joint.needs_all, joint.phrase_if_empty, joint.found_if_empty)
   }
@@ -192,6 +197,8 @@ fn Outcome.has_no_parts(self, joint: Joint) -> Bool {
 
 // Extends a group of the same kind, so that a long chain of `and` or `or` doesn't make a deep tree.
 fn Outcome.joined(take self, joint: Joint, take other: Outcome) -> Outcome {
+  proved require joint is :all_of | :any_of
+
   if @has_no_parts(joint) { return group(joint, [other]) }
   if not (@node is :group(own, _) and own == joint) { return group(joint, [self, other]) }
 

@@ -112,12 +112,17 @@ pub proof fn every_and_some(actual: [Int], n: Int, accepted: Set<(Int, Int)>) {
     == any a in actual { accepted.has((a, n)) }
 }
 
-// These two have their claims on themselves.
+// These two have the claims about their verdicts on themselves.
 pub fn in_any_order_by_table(actual: [Int], expected: [Int], accepted: Set<(Int, Int)>) -> Outcome {
+  // The sum is a count of failures, which would have to pass 2^63 to overflow.
+  claim never panics except ["deep recursion", prelude.Slice.sum]
+
   in_any_order(actual, expected, (a, b) => looked_up(accepted, a, b))
 }
 
 pub fn includes_by_table(actual: [Int], expected: [Int], accepted: Set<(Int, Int)>) -> Outcome {
+  claim never panics
+
   includes(actual, expected, (a, b) => looked_up(accepted, a, b))
 }
 
@@ -252,6 +257,8 @@ pub fn in_order_adds_the_index(actual: [Map<Int, Outcome>], expected: [Int]) -> 
     names_element(result, i, outcome_for(actual[i], expected[i]))
   }
 
+  claim never panics
+
   in_order(actual, expected, outcome_for, _ => "shown")
 }
 
@@ -271,4 +278,10 @@ pub fn has_only_asks_of_each(text: Str, allowed: Set<Char>) -> Outcome {
   claim never panics
 
   has_only(text, "allowed ones", char => allowed.has(char))
+}
+
+pub fn explain(outcome: Outcome) -> (List<Failure>, Text, Text) {
+  claim never panics except ["deep recursion"]
+
+  (negate(outcome).failures(), outcome.report(), outcome.description())
 }

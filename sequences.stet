@@ -109,6 +109,7 @@ fn pair_up<T, E>(
   show_expected: fn(E) -> Text,
 ) -> (Pairing, List<Outcome>) {
   claim (every outcome in result.1 { outcome.passed }) == can_pair(actual, expected, matcher)
+  claim result.0.row_of.size == actual.size and result.0.column_of.size == expected.size
 
   // Only the verdicts are kept, since an outcome for every pair would take a hundred times the
   // room.
@@ -150,6 +151,8 @@ fn leftovers<T, E>(
   matcher: pure fn(T, E) -> Outcome,
   show: fn(T) -> Text,
 ) -> List<Outcome> {
+  proved require pairs.row_of.size == actual.size, pairs.column_of.size == expected.size
+
   indexes = unpaired(pairs.row_of)
   rows = unpaired(pairs.column_of)
   distances =
@@ -170,11 +173,20 @@ fn leftovers<T, E>(
 // Gives each element the nearest expectation that's still free. The element with the nearest one of
 // all chooses first, so that a stray doesn't take the partner of one that's nearly right.
 fn nearest_pairs(distances: [List<Int>], expectation_count: Size) -> List<Size?> {
+  proved require every row in distances { row.size == expectation_count }
+
+  claim result.size == distances.size
+  claim every choice in result {
+    if choice is some(j) { j < expectation_count }
+  }
+
   least = distances.map(row => row.min() else 0)
   turns = List<Size>.filled_by(distances.size, i => i).sorted_by(i => least[i])
   var free = List<Size>.filled_by(expectation_count, j => j)
   var nearest = List<Size?>.filled(distances.size, none)
   for i in turns {
+    invariant every j in free { j < expectation_count }
+
     place = free.find_min_by(j => distances[i][j]) else break
     nearest[i] = free.remove(place)
   }
@@ -195,6 +207,8 @@ fn failure_count(outcome: Outcome) -> Int {
 }
 
 fn unpaired(partners: [Size?]) -> List<Size> {
+  claim every place in result { place < partners.size and partners[place] is none }
+
   var places = List<Size>()
   for place, partner in partners {
     if partner is none { places.push(place) }
