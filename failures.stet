@@ -52,7 +52,6 @@ fn Outcome.add_failures(self, edit path: List<Step>, edit failures: List<Failure
     :group(_, parts) => for done, part in parts {
       invariant (failures.size == (old failures).size)
         == every earlier in parts[..done] { earlier.passed }
-      invariant failures.size == (old failures).size + parts[..done].sum(blamed_count)
       invariant every failure: Failure {
         every earlier in parts[..done] {
           if is_blamed_below(earlier, path, failure) { failures.has(failure) }

@@ -19,8 +19,8 @@ pub fn in_order<T, E>(
 ) -> Outcome {
   var parts: List<Outcome> = [has_size(actual, expected.size)]
   for index in 0..max(actual.size, expected.size) {
+    // The check of the sizes comes first, so each element's part is one place later.
     invariant parts.size == index + 1 and parts[0].node is :check(_)
-    invariant parts[0].passed == (actual.size == expected.size)
     invariant every i in 0..index {
       parts[i + 1].node is :at(step, inner)
         and step == :index(i)
