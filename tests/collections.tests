@@ -61,6 +61,11 @@ test "a description says once what's asked of the elements" {
     == "(for [0], it should equal 1) and (for [1], it should equal 2)"
 }
 
+test "elements that were asked different things are each described, with their whole paths" {
+  expect at(:field("dice"), some_element([1, 2], n => equals(n, n))).description()
+    == "(for dice[0], it should equal 1) or (for dice[1], it should equal 2)"
+}
+
 test "one element is matched by its index" {
   expect element([5, 6], 1, n => equals(n, 7)).report() == "[1]: expected to equal 7, found 6"
   expect element([5, 6], 2, n => equals(n, 7)).report() == "[2]: expected to be present, found none"
