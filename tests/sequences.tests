@@ -229,3 +229,25 @@ test "only what the best pairing leaves over is blamed, each thing once" (
     and Set.of(blamed.map(failure => failure.path)).size == blamed.size
   expect blamed.all(failure => failure.path is [:index(i)] and failure.found == "{actual[i]}")
 }
+
+data Folder { name: Text, children: List<Folder> }
+
+fn nested_folders(depth: Int, innermost: Str) -> Folder {
+  var folder = Folder { name: innermost, children: [] }
+  for _ in 0..depth { folder = Folder { name: "src", children: [folder] } }
+  folder
+}
+
+fn is_same_folder(folder: Folder, other: Folder) -> Outcome {
+  all_of([
+    at(:field("name"), equals(folder.name, other.name)),
+    at(:field("children"), in_any_order(folder.children, other.children, is_same_folder)),
+  ])
+}
+
+test "folders nested 40 deep are compared in any order in good time" {
+  expect is_same_folder(nested_folders(40, "a"), nested_folders(40, "a")).passed
+  expect is_same_folder(nested_folders(40, "a"), nested_folders(40, "b"))
+    .report()
+    .ends_with("children[0].".repeat(40) + `name: expected to equal "b", found "a"`)
+}
