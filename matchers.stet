@@ -7,7 +7,7 @@ pub module
 
 import ./pairing { Pairing }
 
-part failures, wording, values, records, text, collections, sequences
+part failures, wording, values, records, text, collections, sequences, comparisons
 
 // What a check asks for. The phrase follows "should" or "expected to", as "be at least 18" does.
 pub data Expectation { phrase: Text, is_negated: Bool = false }

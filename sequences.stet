@@ -42,7 +42,8 @@ pub fn in_order<T, E>(
 }
 
 // Passes if the elements can be paired off with the expectations, one to one, so that each meets
-// its own. It compares every pair, and some of them twice, which is why `matcher` has to be pure.
+// its own. It compares every pair, and may compare some again, which is why `matcher` has to be
+// pure.
 //
 // A failure names each expectation that's left over. Each element that's left over is set against
 // the one of those that it comes closest to, which points to the part of it that's wrong.
@@ -55,10 +56,11 @@ pub fn in_any_order<T, E>(
 ) -> Outcome {
   claim result.passed == (actual.size == expected.size and can_pair(actual, expected, matcher))
 
-  (pairs, matches) = pair_up(actual, expected, matcher, show_expected)
+  comparisons = compare_all(actual, expected, matcher)
+  (pairs, matches) = pair_up(actual, expected, matcher, comparisons, show_expected)
   var outcome = all_of([has_size(actual, expected.size)] + matches)
   if not outcome.passed {
-    outcome = outcome.and(all_of(leftovers(actual, expected, pairs, matcher, show)))
+    outcome = outcome.and(all_of(leftovers(actual, expected, matcher, comparisons, pairs, show)))
   }
 
   outcome.described_as("match {listed(expected, show_expected)} in any order")
@@ -73,7 +75,8 @@ pub fn includes<T, E>(
 ) -> Outcome {
   claim result.passed == (actual.size >= expected.size and can_pair(actual, expected, matcher))
 
-  (_, matches) = pair_up(actual, expected, matcher, show_expected)
+  comparisons = compare_all(actual, expected, matcher)
+  (_, matches) = pair_up(actual, expected, matcher, comparisons, show_expected)
   size = check(
     actual.size >= expected.size,
     "have at least {element_count(expected.size)}",
@@ -106,18 +109,19 @@ fn pair_up<T, E>(
   actual: [T],
   expected: [E],
   matcher: pure fn(T, E) -> Outcome,
+  comparisons: Comparisons,
   show_expected: fn(E) -> Text,
 ) -> (Pairing, List<Outcome>) {
+  proved require comparisons.are_of(actual, expected, matcher)
+
   claim (every outcome in result.1 { outcome.passed }) == can_pair(actual, expected, matcher)
   claim result.0.row_of.size == actual.size and result.0.column_of.size == expected.size
 
-  // Only the verdicts are kept, since an outcome for every pair would take a hundred times the
-  // room.
-  fits = expected.map(expectation => actual.map(element => matcher(element, expectation).passed))
+  fits = comparisons.fits
   pairs = pairing.largest(fits, actual.size)
   outcomes = List.filled_by(expected.size, row => {
     if pairs.column_of[row] is some(index) {
-      at(:index(index), matcher(actual[index], expected[row]))
+      at(:index(index), comparisons.outcome(row, index, actual, expected, matcher))
     } else {
       found = if fits[row].has(true) { "only ones that other expectations need" } else { "none" }
       check(false, "have an element that matches {show_expected(expected[row])}", found)
@@ -147,21 +151,25 @@ fn pair_up<T, E>(
 fn leftovers<T, E>(
   actual: [T],
   expected: [E],
-  pairs: Pairing,
   matcher: pure fn(T, E) -> Outcome,
+  comparisons: Comparisons,
+  pairs: Pairing,
   show: fn(T) -> Text,
 ) -> List<Outcome> {
+  proved require comparisons.are_of(actual, expected, matcher)
   proved require pairs.row_of.size == actual.size, pairs.column_of.size == expected.size
 
   indexes = unpaired(pairs.row_of)
   rows = unpaired(pairs.column_of)
-  distances =
-    indexes.map(index => rows.map(row => failure_count(matcher(actual[index], expected[row]))))
+  distances = indexes.map(index => {
+    rows.map(row => failure_count(comparisons.outcome(row, index, actual, expected, matcher)))
+  })
+
   nearest = nearest_pairs(distances, rows.size)
   List.filled_by(indexes.size, i => {
     index = indexes[i]
     outcome = if nearest[i] is some(j) {
-      matcher(actual[index], expected[rows[j]])
+      comparisons.outcome(rows[j], index, actual, expected, matcher)
     } else {
       surplus(show(actual[index]))
     }
