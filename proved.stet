@@ -3,8 +3,8 @@
 import ./matchers {
   Expectation, Failure, Outcome, Step, absent, all_of, any_of, are_opposites, at_least, at_most,
   between, check, element, entry, equals, every_element, every_entry, field, greater_than, has_only,
-  in_any_order, in_case, in_order, includes, is_blamed, is_case, less_than, negate, pointed_offset,
-  present, satisfies, some_element, some_entry,
+  in_any_order, in_case, in_order, includes, is_blamed, is_case, less_than, negate, none_of,
+  pointed_offset, present, satisfies, some_element, some_entry,
 }
 
 pub proof fn negating_twice_changes_nothing(outcome: Outcome) {
@@ -153,6 +153,28 @@ pub proof fn reasons_are_what_is_listed(outcome: Outcome, failure: Failure) {
     == (outcome.failures().has(failure) or negate(outcome).failures().has(failure))
 
   a_denial_names_what_matched(outcome, failure)
+}
+
+// The reasons come from just the parts that agree with the verdict.
+spec fn names_parts(outcome: Outcome, parts: [Outcome], failure: Failure) -> Bool {
+  is_reason(outcome, failure)
+    == any part in parts { part.passed == outcome.passed and is_reason(part, failure) }
+}
+
+pub proof fn groups_lose_no_reason(parts: List<Outcome>, failure: Failure) {
+  require parts.size > 0
+
+  claim names_parts(all_of(parts), parts, failure) and names_parts(any_of(parts), parts, failure)
+  claim none_of(parts).failures().has(failure)
+    == has_matched(any_of(parts), failure.path, failure.expected, failure.found)
+
+  blame_of_opposite(any_of(parts), none_of(parts), failure.path, failure.expected, failure.found)
+}
+
+// A chain that starts from an empty group leaves that out.
+pub proof fn chains_lose_no_reason(a: Outcome, b: Outcome, failure: Failure) {
+  claim names_parts(a.and(b), if a == all_of([]) { [b][..] } else { [a, b][..] }, failure)
+  claim names_parts(a.or(b), if a == any_of([]) { [b][..] } else { [a, b][..] }, failure)
 }
 
 pub proof fn field_adds_its_name(inner: Outcome, name: Str, failure: Failure) {

@@ -25,6 +25,7 @@ pub fn Outcome.verify(self) fails Mismatch {
 pub fn Outcome.report(self) -> Text {
   // No text can add a line, since the number of them follows from the tree's shape alone.
   claim break_count(result) + 1 == if @passed { 1 } else { line_count(self) }
+  claim is_plain_text(result)
 
   if @passed { return "passed: {@description()}" }
 
@@ -61,8 +62,14 @@ proof fn breaks_between(lines: [Text]) {
   require lines.size > 0, every line in lines { is_plain_line(line) }
 
   claim break_count(lines.join("\n")) == lines.size - 1
+  claim is_plain_text(lines.join("\n"))
 
   if lines.size > 1 { breaks_between(lines[..lines.size - 1]) }
+}
+
+// There's no ASCII control character but the line break.
+pub spec fn is_plain_text(text: [u8]) -> Bool {
+  every byte in text { byte == '\n' or (byte >= ' ' and byte != 0x7f) }
 }
 
 pub spec fn break_count(text: [u8]) -> Int { text.count(byte => byte == '\n') }
