@@ -296,10 +296,19 @@ spec fn names_element(outcome: Outcome, index: Size, part: Outcome) -> Bool {
 
 pub fn has_only_asks_of_each(text: Str, allowed: Set<Char>) -> Outcome {
   claim result.passed == every char in text.chars { allowed.has(char) }
-  claim result.passed or pointed_offset(result, text) is not none
+  claim result.passed
+    or pointed_offset(result, text) is some(offset) and is_first_refused(text, offset, allowed)
   claim never panics
 
   has_only(text, "allowed ones", char => allowed.has(char))
+}
+
+spec fn is_first_refused(text: Str, offset: Int, allowed: Set<Char>) -> Bool {
+  (every i in 0..offset {
+    if text.decode_char(i) is some((earlier, _)) { allowed.has(earlier) }
+  })
+    and text.decode_char(offset) is some((char, _))
+    and not allowed.has(char)
 }
 
 pub fn explain(outcome: Outcome) -> (List<Failure>, Text, Text) {

@@ -81,9 +81,14 @@ fn check_chars(text: Str, take phrase: Text, is_allowed: fn(Char) -> Bool) -> Ou
   var offset = 0
   for char in text.chars {
     invariant text.is_boundary(offset) and _rest == text[offset..]
+    invariant every i in 0..offset {
+      if text.decode_char(i) is some((earlier, _)) { is_allowed(earlier) }
+    }
+
     invariant (every each_char in text.chars { is_allowed(each_char) })
       == every later in _rest.chars { is_allowed(later) }
 
+    prove text.decode_char(offset) is some((here, _)) and here == char
     if not is_allowed(char) { return check_at(text, offset, false, phrase) }
     offset += char.utf8_size()
   }

@@ -145,3 +145,9 @@ test "any texts can be matched" (actual: Text, other: Text) {
 }
 
 expect is_blank("\u{a0}\u{feff}\t").passed
+
+test "is_blank blames the first character that isn't blank" (count: u8, rest: Text) {
+  blanks = " \u{a0}\n\u{2003}\t\u{feff}".repeat(count % 4)
+  position = pointed(is_blank("{blanks}{each("x", "é", "\u{ad}", "🦆")}{rest}"))
+  expect position?.offset == blanks.size
+}
