@@ -47,3 +47,10 @@ test "a long chain stays flat" {
   expect outcome.node is :group(:all_of, parts) and parts.size == 100_000
   expect negate(outcome).passed
 }
+
+test "a long chain that grows at its front can be reported and denied" {
+  var outcome = all_of([])
+  for n in 0..500_000 { outcome = check(n != 7, "be lucky", "{n}").and(outcome) }
+  expect outcome.report() == "expected to be lucky, found 7"
+  expect negate(outcome).passed
+}
