@@ -14,6 +14,7 @@
 ## Other rules that a user would notice
 - Every check runs, even once the verdict is settled, so that all the failures are reported.
 - `all_of([])` and `every_element` of an empty list pass. `any_of([])` and `some_element` of an empty list fail. Each is a single check of the value or the list itself, which its denial names, as in "expected not to have only matching elements, found no elements". So with no parts, the two sides of De Morgan's laws have the same verdict in different words.
+- `and` and `or` merge groups of their own kind, so `a.or(b.or(c))` lists three alternatives. A group of 1,000 parts or more on the right stays a part of its own.
 - If `present`, `entry` or `element` asks nothing of the value, by `all_of([])` or `none_of([])`, its denial says "expected not to be present, found a value", without showing it. `in_case` names the case.
 - A description covers only the checks that ran. It can't say what would have been asked of an empty list's elements, a missing value or another case, so use `described_as` where that matters.
 - `failures()` lists every failed alternative, though mending one would do. Only the report and the tree show which are alternatives.

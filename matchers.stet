@@ -9,6 +9,11 @@ import ./pairing { Pairing }
 
 part failures, wording, values, records, text, collections, sequences, comparisons
 
+// A group with this many parts isn't merged into what comes before it, since moving them all at
+// each link of a chain would take quadratic time. So a chain that grows at its front gains a level
+// for every this many parts.
+const merge_limit = 1_000
+
 // What a check asks for. The phrase follows "should" or "expected to", as "be at least 18" does.
 pub data Expectation { phrase: Text, is_negated: Bool = false }
 
@@ -195,17 +200,26 @@ fn Outcome.has_no_parts(self, joint: Joint) -> Bool {
     and found == joint.found_if_empty
 }
 
-// Extends a group of the same kind, so that a long chain of `and` or `or` doesn't make a deep tree.
+// Merges groups of the same kind, so that a long chain of `and` or `or` doesn't make a deep tree,
+// whichever end it grows at.
 fn Outcome.joined(take self, joint: Joint, take other: Outcome) -> Outcome {
   proved require joint is :all_of | :any_of
 
-  if @has_no_parts(joint) { return group(joint, [other]) }
-  if not (@node is :group(own, _) and own == joint) { return group(joint, [self, other]) }
-
   passed = if joint.needs_all { @passed and other.passed } else { @passed or other.passed }
-  var node = take @node
-  if edit node is :group(_, parts) { parts.push(other) }
-  Outcome { passed, node }
+  var parts = if @has_no_parts(joint) { List<Outcome>() } else { @into_parts(joint) }
+  if other.node is :group(_, later) and later.size < merge_limit {
+    parts.append(other.into_parts(joint))
+  } else {
+    parts.push(other)
+  }
+
+  Outcome { passed, node: :group(joint, parts) }
+}
+
+// The parts of a group of that kind. Any other outcome is the only part.
+fn Outcome.into_parts(take self, joint: Joint) -> List<Outcome> {
+  if edit @node is :group(own, parts) and own == joint { return replace(edit parts, []) }
+  [self]
 }
 
 fn negate_each(take parts: List<Outcome>) -> List<Outcome> {

@@ -84,3 +84,12 @@ test "a group of one needs no parentheses" {
 }
 
 expect "{Mismatch { report: "expected to be even, found 3" }}" == "expected to be even, found 3"
+
+test "alternatives that are joined by `or` make one list, however they're bracketed" {
+  (one, two, three) =
+    (check(false, "be 1", "0"), check(false, "be 2", "0"), check(false, "be 3", "0"))
+  expect one.or(two.or(three)) == any_of([one, two, three])
+  expect one.or(two).or(three) == any_of([one, two, three])
+  expect one.or(two.and(three)).description()
+    == "it should be 1 or (it should be 2 and it should be 3)"
+}
