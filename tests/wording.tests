@@ -1,4 +1,4 @@
-import matchers { Mismatch, Outcome, all_of, any_of, at, check, negate }
+import matchers { Mismatch, Outcome, all_of, any_of, at, check, every_element, negate }
 import ./formulas { Formula, run }
 
 fn may_enter(is_adult: Bool) -> Outcome {
@@ -92,4 +92,15 @@ test "alternatives that are joined by `or` make one list, however they're bracke
   expect one.or(two).or(three) == any_of([one, two, three])
   expect one.or(two.and(three)).description()
     == "it should be 1 or (it should be 2 and it should be 3)"
+}
+
+test "a pass is reported in good time, even for a thread of replies that's 50,000 deep" {
+  var outcome = check(true, "be the last", "the last")
+  for _ in 0..50_000 {
+    author = at(:field("author"), check(true, "be a member who has confirmed their address", "Ann"))
+    replies = at(:field("replies"), every_element([1], _ => replace(edit outcome, all_of([]))))
+    outcome = all_of([author, replies])
+  }
+
+  expect outcome.report().count("for every element of replies") == 50_000
 }
