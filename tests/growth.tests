@@ -1,5 +1,5 @@
 // Data of a shape that could make the work grow much faster than the data does.
-import matchers { Outcome, all_of, any_of, check, negate }
+import matchers { Outcome, all_of, any_of, check, every_element, negate, some_element }
 import random { Rng }
 import ./patterns { ListPattern, Pattern, Record, Value, run }
 
@@ -83,4 +83,26 @@ test "a chain stays shallow and in order, whichever end it grows at" (
   expect depth(chain) <= 20
   expect chain.failures().map(failure => failure.found)
     == List.filled_by(high - low, i => "{low + i}")
+}
+
+type Nesting = all_of | any_of | only_element | every_of_two | some_of_two
+
+fn nested_in(nesting: Nesting, take inner: Outcome) -> Outcome {
+  var parts: List<Outcome> = [check(true, "be fine", "it"), inner]
+  match nesting {
+    :all_of => all_of(parts)
+    :any_of => any_of(parts)
+    :only_element => every_element([1], i => parts.remove(i))
+    :every_of_two => every_element([1, 0], i => parts.remove(i))
+    :some_of_two => some_element([0, 0], i => parts.remove(i))
+  }
+}
+
+// If each level copied the words of those inside it, that would come to hundreds of gigabytes.
+test "however groups are nested, a description takes time in proportion to its size" {
+  nesting = each(Nesting.all)
+  phrase = "be {"very ".repeat(2_000_000)}long"
+  var outcome = check(true, phrase, "it")
+  for _ in 0..30_000 { outcome = nested_in(nesting, outcome) }
+  expect outcome.description().count(phrase) == 1
 }
