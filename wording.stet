@@ -40,8 +40,9 @@ pub fn Outcome.report(self) -> Text {
 pub fn Outcome.description(self) -> Text {
   claim is_plain_line(result)
 
-  var path = List<Step>()
-  printable(describe(self, edit path, is_nested: false))
+  var path = List<Step>(), pieces = List<Text>()
+  describe(self, edit path, edit pieces, is_nested: false)
+  printable(pieces.join(""))
 }
 
 // A failed check has a line, and so does the heading of a failed choice or of a phrase of your own.
@@ -116,55 +117,88 @@ fn Report.add_line(edit self, indent: Str, line: Str) {
   @has_bullet = false
 }
 
-// A nested group is put in parentheses, so that "and" and "or" can't be misread.
-fn describe(outcome: Outcome, edit path: List<Step>, is_nested: Bool) -> Text {
+// Adds to `pieces`, which are joined only at the end, since otherwise each level of a tree would
+// copy all the words below it. A nested group is put in parentheses, so that "and" and "or" can't
+// be misread.
+fn describe(outcome: Outcome, edit path: List<Step>, edit pieces: List<Text>, is_nested: Bool) {
+  claim pieces.size >= (old pieces).size
+
   match outcome.node {
-    :check(Check { expectation, .. }) | :described(expectation, _) => should(path, expectation)
-    :group(:all_of | :any_of, [only]) => describe(only, edit path, is_nested)
+    :check(Check { expectation, .. }) | :described(expectation, _) =>
+      pieces.push(should(path, expectation))
+    :group(:all_of | :any_of, [only]) => describe(only, edit path, edit pieces, is_nested)
     :group(joint, parts) => {
-      text = match joint {
-        :all_of | :any_of =>
-          join_clauses(joint, parts.map(part => describe(part, edit path, is_nested: true)))
-        :every_element | :some_element => describe_elements(joint, parts, path)
+      if is_nested { pieces.push("(") }
+      match joint {
+        :all_of | :any_of => for i, part in parts {
+          if i > 0 { pieces.push(conjunction(joint)) }
+          describe(part, edit path, edit pieces, is_nested: true)
+        }
+        :every_element | :some_element => describe_elements(joint, parts, path, edit pieces)
       }
 
-      if is_nested { "({text})" } else { text }
+      if is_nested { pieces.push(")") }
     }
     // A position is where something was found, and no part of what was expected.
-    :at(:position(_), inner) => describe(inner, edit path, is_nested)
+    :at(:position(_), inner) => describe(inner, edit path, edit pieces, is_nested)
     :at(step, inner) => {
       path.push(step)
-      text = describe(inner, edit path, is_nested)
+      describe(inner, edit path, edit pieces, is_nested)
       _ = path.pop()
-      text
     }
   }
+}
+
+// What was asked of the element at `step` is in the pieces after `heading` and before `end`.
+data Asked { step: Step, heading: Size, end: Size } where heading < end
+
+// Each element is described only once, since doing that twice would double the work at every level
+// of a tree. So its heading is left empty until all of them can be compared.
+fn describe_elements(joint: Joint, elements: [Outcome], path: [Step], edit pieces: List<Text>) {
+  proved require elements.size > 0, every element in elements { element.node is :at(_, _) }
+
+  claim pieces.size >= (old pieces).size
+
+  var asked = List<Asked>()
+  for element in elements {
+    invariant every done in asked {
+      (old pieces).size <= done.heading and done.end <= pieces.size
+    }
+
+    :at(step, inner) = element.node else panic("an element's outcome begins with its index or key")
+    heading = pieces.size
+    pieces.push("")
+    var inner_path = List<Step>()
+    describe(inner, edit inner_path, edit pieces, is_nested: true)
+    asked.push(Asked { step, heading, end: pieces.size })
+  }
+
+  add_headings(joint, asked, path, edit pieces)
 }
 
 // Says once what was asked of the elements, unless that differs from one to the next, as it may
-// when a matcher branches on what it finds. Each is described only once, since doing that twice
-// would double the work at every level of a tree.
-fn describe_elements(joint: Joint, elements: [Outcome], path: [Step]) -> Text {
-  asked = elements.map(element => {
-    :at(step, inner) = element.node else panic("an element's outcome begins with its index or key")
-    var inner_path = List<Step>()
-    (step, describe(inner, edit inner_path, is_nested: true))
-  })
-
-  (_, first) = asked[0]
-  if asked.any(((_, text)) => text != first) {
-    return join_clauses(
-      joint,
-      asked.map(((step, text)) => "(for {path_text(path + [step])}, {text})"),
-    )
+// when a matcher branches on what it finds.
+fn add_headings(joint: Joint, asked: [Asked], path: [Step], edit pieces: List<Text>) {
+  first = asked[0]
+  words = pieces[first.heading..first.end]
+  if asked[1..].all(other => pieces[other.heading..other.end] == words) {
+    scope = if joint.needs_all { "every element" } else { "some element" }
+    owner = if path.is_empty() { "" } else { " of {path_text(path)}" }
+    pieces[first.heading] = "for {scope}{owner}, "
+    pieces.truncate(first.end)
+    return
   }
 
-  scope = if joint.needs_all { "every element" } else { "some element" }
-  if path.is_empty() { "for {scope}, {first}" } else { "for {scope} of {path_text(path)}, {first}" }
+  for i, Asked { step, heading, .. } in asked {
+    closing = if i > 0 { "){conjunction(joint)}" } else { "" }
+    pieces[heading] = "{closing}(for {path_text(path + [step])}, "
+  }
+
+  pieces.push(")")
 }
 
-fn join_clauses(joint: Joint, clauses: [Text]) -> Text {
-  clauses.join(if joint.needs_all { " and " } else { " or " })
+fn conjunction(joint: Joint) -> Str {
+  if joint.needs_all { " and " } else { " or " }
 }
 
 fn should(path: [Step], expectation: Expectation) -> Text {
