@@ -60,3 +60,12 @@ test "the last row can move all the others but the first" {
   expect columns[0] == 0 and columns[size - 1] == 1
   expect every row in 1..size - 1 { columns[row] == row + 1 }
 }
+
+test "5,000 readings in reverse order are paired in good time, within a wide tolerance" {
+  size = 5_000
+  fits = List.filled_by(size, row => {
+    List.filled_by(size, column => (size - 1 - column - row).abs() <= size / 4)
+  })
+
+  expect not largest(fits, size).column_of.has(none)
+}
