@@ -69,3 +69,22 @@ test "5,000 readings in reverse order are paired in good time, within a wide tol
 
   expect not largest(fits, size).column_of.has(none)
 }
+
+type Overlap = ranges | noisy_tolerance | two_fields
+
+// Row n always fits the column at `places[n]`, so all can be paired.
+test "however the expectations overlap, a large table is paired in good time" {
+  (overlap, size) = (each(Overlap.all), 7_000)
+  var rng = random.new(1), places = List.filled_by(size, n => n)
+  rng.shuffle(edit places)
+  (near, far) =
+    (List.filled_by(size, _ => rng.below(size / 2)), List.filled_by(size, _ => rng.below(size / 2)))
+  fits = places.map(place => List.filled_by(size, column => match overlap {
+    :ranges => place - near[place] <= column <= place + far[place]
+    :noisy_tolerance => (near[column] - near[place] + far[place] / 10).abs() <= size / 20
+    :two_fields =>
+      (column - place).abs() <= size / 5 and (near[column] - near[place]).abs() <= size / 10
+  }))
+
+  expect not largest(fits, size).column_of.has(none)
+}
