@@ -41,35 +41,104 @@ pub fn largest(fits: [List<Bool>], column_count: Size) -> Pairing {
   claim (every column in result.column_of { column is not none }) or is_impossible(fits)
   claim terminates
 
-  var pairing = Pairing {
-    column_of: List.filled(fits.size, none),
-    row_of: List.filled(column_count, none),
+  var pairing = first_guess(fits, column_count)
+  pairing.enlarge(fits)
+  pairing
+}
+
+// Pairs what it can without moving any row. A search may read the whole table, so this tries to
+// leave few of those to do: the row with the fewest free columns goes next, and takes the one that
+// the fewest waiting rows could use.
+fn first_guess(fits: [List<Bool>], column_count: Size) -> Pairing {
+  proved require every row in fits { row.size == column_count }
+
+  claim result.is_valid(fits) and result.row_of.size == column_count
+
+  var pairing = no_pairs(fits.size, column_count)
+  var choices = fits.map(row => row.count(is_fit => is_fit))
+  var demand = List.filled(column_count, 0)
+  for row in fits {
+    for column, is_fit in row {
+      if is_fit { demand[column] += 1 }
+    }
   }
 
-  // The rows with the fewest choices go first, which leaves far fewer to be moved later.
-  choice_counts = fits.map(row => row.count(is_fit => is_fit))
-  turns = List<Size>.filled_by(fits.size, row => row).sorted_by(row => choice_counts[row])
+  var waiting = List<Size>.filled_by(fits.size, row => row)
+  while waiting.find_min_by(row => choices[row]) is some(turn) {
+    decreases waiting.size
+    invariant pairing.is_valid(fits) and pairing.row_of.size == column_count
+    invariant waiting.all_distinct(row => row)
+    invariant every row in waiting { row < fits.size and pairing.column_of[row] is none }
+    invariant choices.size == fits.size and demand.size == column_count
+
+    // Each turn takes at most 1 from a count, so none can overflow.
+    invariant waiting.size <= fits.size
+    invariant every count in choices { count >= waiting.size - fits.size }
+    invariant every count in demand { count >= waiting.size - fits.size }
+
+    row = waiting.remove(turn)
+    var options = List<Size>()
+    for column, is_fit in fits[row] {
+      invariant every option in options {
+        option < column_count and fits[row][option] and pairing.row_of[option] is none
+      }
+
+      invariant every i, count in demand {
+        count >= waiting.size - fits.size + if i < column { 0 } else { 1 }
+      }
+
+      if not is_fit or pairing.row_of[column] is not none { continue }
+      demand[column] -= 1
+      options.push(column)
+    }
+
+    column = options.min_by(option => demand[option]) else {
+      // All such rows go at once, since there may be far more rows than columns.
+      waiting.retain(other => choices[other] > 0)
+      continue
+    }
+
+    pairing.column_of[row] = column
+    pairing.row_of[column] = row
+    for done, other in waiting {
+      invariant every count in choices { count >= waiting.size - fits.size }
+      invariant every later in waiting[done..] { choices[later] > waiting.size - fits.size }
+
+      if fits[other][column] { choices[other] -= 1 }
+    }
+  }
+
+  pairing
+}
+
+fn no_pairs(row_count: Size, column_count: Size) -> Pairing {
+  Pairing { column_of: List.filled(row_count, none), row_of: List.filled(column_count, none) }
+}
+
+// Finds a column for each row that has none, moving others if it must.
+fn Pairing.enlarge(edit self, fits: [List<Bool>]) {
+  proved require @is_valid(fits)
+
+  claim @is_valid(fits) and @row_of.size == old @row_of.size
+  claim (every column in @column_of { column is not none }) or is_impossible(fits)
 
   // The columns that a failed search reached can't lead a later one to a free column either.
   // Skipping them keeps a table with many hopeless rows from taking cubic time.
-  var is_dead_end = List.filled(column_count, false)
-  for turn, row in turns {
-    invariant every later in turns[turn..] { pairing.column_of[later] is none }
-    invariant is_impossible(fits)
-      or every done in turns[..turn] { pairing.column_of[done] is not none }
+  var is_dead_end = List.filled(@row_of.size, false)
+  for row in 0..fits.size {
+    invariant is_impossible(fits) or every done in 0..row { @column_of[done] is not none }
     invariant is_impossible(fits) or every is_dead in is_dead_end { not is_dead }
 
-    found = pairing.search(fits, row, is_dead_end)
+    if @column_of[row] is not none { continue }
+    found = @search(fits, row, is_dead_end)
     if found.free_column is some(column) {
-      pairing.shift(fits, found, column)
+      @shift(fits, found, column)
     } else {
       for column, from in found.reached_from {
         if from is not none { is_dead_end[column] = true }
       }
     }
   }
-
-  pairing
 }
 
 // `rows` has the row that needs a column, and then the holder of each column that was reached. For

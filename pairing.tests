@@ -13,9 +13,20 @@ fn most_pairs(fits: [List<Bool>], row: Int, taken: [Int]) -> Int {
   most
 }
 
+// The first guess is seldom wrong, so the search is also tried without it.
+fn by_search(fits: [List<Bool>], column_count: Size) -> Pairing {
+  var pairing = no_pairs(fits.size, column_count)
+  pairing.enlarge(fits)
+  pairing
+}
+
 fn is_largest(fits: [List<Bool>], column_count: Size) -> Bool {
+  has_most(largest(fits, column_count), fits) and has_most(by_search(fits, column_count), fits)
+}
+
+fn has_most(pairing: Pairing, fits: [List<Bool>]) -> Bool {
   var taken = List<Int>()
-  for row, partner in largest(fits, column_count).column_of {
+  for row, partner in pairing.column_of {
     column = partner else continue
     if not fits[row][column] or taken.has(column) { return false }
     taken.push(column)
@@ -48,7 +59,6 @@ test "so does a table of 6 by 6" (seed: u64) {
   expect is_largest(List.filled_by(6, _ => List.filled_by(6, _ => rng.below(3) == 0)), 6)
 }
 
-// Every row has two choices, so they take their turns in order.
 test "the last row can move all the others but the first" {
   size = 500
   fits = List.filled_by(size, row => {
@@ -56,7 +66,7 @@ test "the last row can move all the others but the first" {
     List.filled_by(size, column => column == first or column == first + 1)
   })
 
-  columns = largest(fits, size).column_of
+  columns = by_search(fits, size).column_of
   expect columns[0] == 0 and columns[size - 1] == 1
   expect every row in 1..size - 1 { columns[row] == row + 1 }
 }
@@ -87,4 +97,10 @@ test "however the expectations overlap, a large table is paired in good time" {
   }))
 
   expect not largest(fits, size).column_of.has(none)
+}
+
+test "a table that's long and thin takes time in proportion to its cells" {
+  (rows, columns) = each((300_000, 0), (300_000, 3), (3, 300_000))
+  pairing = largest(List.filled(rows, List.filled(columns, true)), columns)
+  expect pairing.column_of.count(column => column is not none) == min(rows, columns)
 }
