@@ -126,6 +126,7 @@ fn Pairing.enlarge(edit self, fits: [List<Bool>]) {
   // Skipping them keeps a table with many hopeless rows from taking cubic time.
   var is_dead_end = List.filled(@row_of.size, false)
   for row in 0..fits.size {
+    // Unless there's no way to pair them all, every search so far has succeeded.
     invariant is_impossible(fits) or every done in 0..row { @column_of[done] is not none }
     invariant is_impossible(fits) or every is_dead in is_dead_end { not is_dead }
 
