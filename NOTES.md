@@ -2,6 +2,10 @@
 
 ## Open questions about the spec
 - When a list can't be paired up in any order, no one element need be at fault: of `[1, 2]` against `[1, 1]`, either expectation could be the one that goes without. The report names what one largest pairing leaves over.
+- Must rule 6 hold at any depth? Data that's nested 100,000 deep, or a chain that alternates `and` and `or` 500,000 times, can run a report, a description or `negate` out of stack. Walking trees without recursion would end that, at the cost of longer code and new proofs.
+- Is it acceptable for a description to change with the data? Denying that a map's "pin" equals "0000" is described as `["pin"] should not be present` when there's no such entry, which is stricter than what was asked. The verdict is right. The alternative is to make callers give a phrase to `entry`, `element`, `present` and `in_case`.
+- Should invisible characters be escaped? Only those that are unsafe to print are, so a header that begins with a byte order mark looks like `expected to equal "id", found "id"`. Escaping more would also change the look of some emoji and scripts.
+- Should a failed `includes` point to the field of its nearest miss, as `in_any_order` does? It names only the list and the expectation that went without, since no element is wrong to be there.
 
 ## Rules that must always hold
 1. A check passes exactly when Boolean logic says so. Negating twice changes nothing, denying that all checks pass is the same as saying that some check fails, and the order of alternatives never changes the verdict.

@@ -57,19 +57,21 @@ A matcher that compares or displays values also takes functions to do so, as in 
 | `verify()` | Nothing if it passed, and otherwise fails with a `Mismatch` that holds the report |
 | `node` | The result tree, for printing it another way |
 
-An outcome keeps the words of every check, even one that passed, so a million elements take about 0.1 s. `in_any_order` and `includes` compare every pair, which for 2,000 numbers takes about 0.2 s, and for 10,000 about 5 s. Trees are walked by recursion, which has been tried to a depth of 50,000.
+An outcome keeps the words of every check, even one that passed, so a million elements take about 0.1 s. `in_any_order` and `includes` compare every pair, which for 2,000 numbers takes about 0.2 s, and for 10,000 from 5 to 10 s. Trees are walked by recursion, which is tested to a depth of 50,000, and can run out of stack at twice that.
+
+When you nest `in_any_order` in itself, have the matcher return the inner outcome, with `described_as` if you want other words. If it reduces that to one check, as `check(inner.passed, …)` does, then each level of lists with more than four elements can triple the time.
 
 ## What's proved
 The proofs assume the claims of Stet's own library, and all but the last are about calls that return. A generic matcher is proved for the types that proved.stet gives it, with a matcher inside it that may return any outcome, unless a line below says otherwise.
 
-- **Logic.** The verdicts of `all_of`, `any_of`, `none_of`, `and`, `or` and `negate` are those of Boolean logic. Negating twice gives back the same tree, De Morgan's laws hold of the verdicts, and reordering the parts never changes one.
+- **Logic.** The verdicts of `all_of`, `any_of`, `none_of`, `and`, `or` and `negate` are those of Boolean logic. Negating twice gives back the same tree, De Morgan's laws hold of the verdicts, and reordering the parts never changes one. Combining outcomes loses none of the reasons for the verdict, and adds none.
 - **Failures.** `failures()` is empty exactly when the outcome passed. It lists every failed check that isn't inside a part that passed, with its path and its words, and nothing else. Their order is only tested.
 - **Denials.** The failures of `negate(outcome)` are exactly the checks that made `outcome` pass, each with its path, what it found and the opposite expectation.
 - **Paths.** `field`, `in_case`, `present`, `element`, `entry`, `every_element`, `some_element`, `every_entry`, `some_entry` and `in_order` give the right verdict. Denied or not, they pass on the reasons of just the parts that are responsible, under the right field, case, index or key. What `in_order` says of sizes, and of an extra or a missing element, is only tested.
 - **Any order.** `in_any_order` passes exactly when the elements can be paired one to one with the expectations, and `includes` exactly when each expectation can have an element of its own. This is for lists of Int, with a matcher that may accept any set of pairs. Their paths, that a failed pairing leaves as little over as it can, and the choice of the nearest expectation are only tested.
 - **Values.** `is_case`, `absent`, `has_size` and `is_empty` give the right verdict, and on Ints so do `equals`, `satisfies`, `between` and the four bounds.
-- **Text.** `equals_text`, `starts_with`, `ends_with`, `contains` and `has_only` give the right verdict, and a failure that points into the text has its offset's line and column. A denied `contains` points to the first occurrence, and a denied `starts_with` or `ends_with` to where the match begins. A failed `equals_text` or `starts_with` points to the end of the shorter text, or at most 3 bytes before the first byte that differs. Exactly which character they, `ends_with`, `has_only` and `is_blank` blame is only tested.
-- **No forged lines.** The number of lines in a report follows from the tree's shape, whatever text is in it. Its lines, a description and a printed failure have no ASCII control character. Escaping the rest of Unicode's, and how escapes are spelled, is only tested.
+- **Text.** `equals_text`, `starts_with`, `ends_with`, `contains` and `has_only` give the right verdict, and a failure that points into the text has its offset's line and column. A failed `has_only` points to the first character that isn't allowed. A denied `contains` points to the first occurrence, and a denied `starts_with` or `ends_with` to where the match begins. A failed `equals_text` or `starts_with` points to the end of the shorter text, or at most 3 bytes before the first byte that differs. Exactly which character those two, `ends_with` and `is_blank` blame is only tested.
+- **No forged lines.** The number of lines in a report follows from the tree's shape, whatever text is in it. Apart from its line breaks, it has no ASCII control character, and nor does a description or a printed failure. Escaping the rest of Unicode's, and how escapes are spelled, is only tested.
 - **No panics.** The text matchers, `in_order` and `includes` don't panic. Nor do `in_any_order`, `negate`, `failures()`, `report()` and `description()`, unless a tree is too deep for the stack, or `in_any_order` counts 2^63 failures. `in_any_order` and `includes` are proved for the same Int lists as above. This leaves out your own functions, and running out of memory.
 
-The rest is only tested: the verdicts of `close_to`, `is_blank` and comparisons of other types, the words of every check, report and description, and that the other matchers don't panic. tests/nested.tests nests the real matchers in one another on generated data, denied and not. It follows each failure's path through the data, and compares the whole list of failures with a plain model's, unless a list could be paired in several ways.
+The rest is only tested: the verdicts of `close_to`, `is_blank` and comparisons of other types, the words of every check, report and description, how long anything takes, and that the other matchers don't panic. tests/nested.tests nests the real matchers in one another on generated data, denied and not. It follows each failure's path through the data, and compares the whole list of failures with a plain model's, unless a list could be paired in several ways.
