@@ -251,3 +251,36 @@ test "folders nested 40 deep are compared in any order in good time" {
     .report()
     .ends_with("children[0].".repeat(40) + `name: expected to equal "b", found "a"`)
 }
+
+// At each level there are `sibling_count` empty folders, and then the next level.
+fn folders_with_siblings(sibling_count: Size, innermost: Str) -> Folder {
+  var folder = Folder { name: innermost, children: [] }
+  for _ in 0..40 {
+    siblings = List.filled_by(sibling_count, i => Folder { name: "{i + 1}", children: [] })
+    folder = Folder { name: "dir", children: siblings + [folder] }
+  }
+
+  folder
+}
+
+fn equals_folder(folder: Folder, other: Folder, allows_others: Bool) -> Outcome {
+  equals(folder, other, (a, b) => are_alike(a, b, allows_others), name_of)
+}
+
+fn are_alike(a: Folder, b: Folder, allows_others: Bool) -> Bool {
+  a.name == b.name
+    and if allows_others {
+      includes(a.children, b.children, (x, y) => equals_folder(x, y, true), name_of).passed
+    } else {
+      in_any_order(a.children, b.children, (x, y) => equals_folder(x, y, false)).passed
+    }
+}
+
+fn name_of(folder: Folder) -> Text { folder.name }
+
+test "folders are compared in good time by a function that keeps only the inner verdict" {
+  (sibling_count, allows_others, innermost) = (each(4, 99), each(false, true), each("end", "other"))
+  folder = folders_with_siblings(sibling_count, "end")
+  other = folders_with_siblings(sibling_count, innermost)
+  expect equals_folder(folder, other, allows_others).passed == (innermost == "end")
+}
