@@ -1,5 +1,7 @@
 // Data of a shape that could make the work grow much faster than the data does.
-import matchers { Outcome, all_of, any_of, check, every_element, negate, some_element }
+import matchers {
+  Outcome, all_of, any_of, check, every_element, in_any_order, includes, negate, some_element,
+}
 import random { Rng }
 import ./patterns { ListPattern, Pattern, Record, Value, run }
 
@@ -45,6 +47,68 @@ test "however matchers are nested, deep data is matched in good time" (seed: u64
   outcome = run(nested.0, nested.1)
   expect outcome.passed == is_same
   expect negate(outcome).failures().is_empty() != is_same
+}
+
+// What a matcher does with the outcome of the level inside it.
+type Use = returns | denies | keeps_verdict | keeps_opposite | passes_anyway | fails_anyway
+
+fn used(use: Use, take inner: Outcome) -> Outcome {
+  match use {
+    :returns => inner
+    :denies => negate(inner)
+    :keeps_verdict => check(inner.passed, "be fine", "it")
+    :keeps_opposite => check(not inner.passed, "be fine", "it")
+    :passes_anyway => check(true, "be fine", inner.description())
+    :fails_anyway => check(false, "be fine", inner.description())
+  }
+}
+
+// The element at `index` and the expectation at `row` lead to the next level, and fit nothing else.
+// All the other elements and expectations fit one another.
+data Level { size: Size, expected_size: Size, index: Int, row: Int, allows_others: Bool, use: Use }
+
+fn random_level(edit rng: Rng, size: Size) -> Level {
+  require size > 0
+
+  expected_size = if rng.chance(0.7) { size } else { 1 + rng.below(size) }
+  (index, row) = (rng.below(size), rng.below(expected_size))
+  use = Use.all[rng.below(Use.all.size)]
+  Level { size, expected_size, index, row, allows_others: rng.chance(0.5), use }
+}
+
+fn run_levels(levels: [Level]) -> Outcome {
+  [level, ..] = levels else return check(true, "be the last", "the last")
+  actual = List.filled_by(level.size, i => i == level.index)
+  expected = List.filled_by(level.expected_size, i => i == level.row)
+  if level.allows_others {
+    includes(actual, expected, (a, b) => run_pair(a, b, levels))
+  } else {
+    in_any_order(actual, expected, (a, b) => run_pair(a, b, levels))
+  }
+}
+
+// A pair that leads nowhere is cheap, but has more checks than one that keeps only a verdict.
+fn run_pair(is_deep: Bool, expects_deep: Bool, levels: [Level]) -> Outcome {
+  if is_deep and expects_deep { return used(levels[0].use, run_levels(levels[1..])) }
+  all_of([check(is_deep == expects_deep, "be alike", "it"), check(true, "be fine", "it")])
+}
+
+// No level takes more than 10,000 comparisons. If even half of them did their work twice, this
+// would never finish.
+test "whatever a matcher does with inner outcomes, short lists nest in good time" (seed: u64) {
+  var rng = random.new(seed)
+  longest = each(10, 100)
+  levels = List.filled_by(80, _ => {
+    random_level(edit rng, if rng.chance(0.5) { longest } else { 1 + rng.below(longest) })
+  })
+
+  var is_true = true
+  for level in reverse levels {
+    is_true = used(level.use, check(is_true, "be fine", "it")).passed
+      and (level.allows_others or level.size == level.expected_size)
+  }
+
+  expect run_levels(levels).passed == is_true
 }
 
 fn depth(outcome: Outcome) -> Int {
