@@ -59,7 +59,9 @@ A matcher that compares or displays values also takes functions to do so, as in 
 
 An outcome keeps the words of every check, even one that passed, so a million elements take about 0.1 s. `in_any_order` and `includes` compare every pair, which for 2,000 numbers takes about 0.2 s, and for 10,000 from 5 to 10 s. Trees are walked by recursion, which is tested to a depth of 50,000, and can run out of stack at twice that.
 
-When you nest `in_any_order` in itself, have the matcher return the inner outcome, with `described_as` if you want other words. If it reduces that to one check, as `check(inner.passed, …)` does, then each level of lists with more than four elements can triple the time.
+If neither list has more than 100 elements, `in_any_order` and `includes` compare each pair just once, so you can nest them whatever your matcher does with the inner outcome. For that, `in_any_order` holds the outcomes of all the pairs until it returns, and `includes` those that passed. That's 2 GB if 100 elements are paired in any order by a matcher that makes 1,000 checks. It helps to keep outcomes small, as by showing a folder's name and not its whole tree.
+
+With a longer list, only the four largest outcomes are kept for each expectation, and other pairs may be compared again. Each level of such lists can then triple the time, above all if the matcher reduces the inner outcome to one check, as `check(inner.passed, …)` does. So there, return the inner outcome, with `described_as` if you want other words.
 
 ## What's proved
 The proofs assume the claims of Stet's own library, and all but the last are about calls that return. A generic matcher is proved for the types that proved.stet gives it, with a matcher inside it that may return any outcome, unless a line below says otherwise.

@@ -1,26 +1,49 @@
 // Sets every element of a list against every expectation, for the matchers that pair them up.
 //
-// Which pairs a result will name isn't known until all have been compared, and an outcome for every
-// pair would take a hundred times the room of its verdict. But if each pair that's named were
-// compared again, the work would double at every level of nested lists. So the largest outcomes are
-// kept, and a pair is only compared again if several others had at least as many checks.
+// Which pairs a result will name isn't known until all have been compared, and if each pair that's
+// named were compared again, the work would double at every level of nested lists. So short lists
+// keep every outcome that could be named, since even a small one may have been costly. Long lists
+// can't, as an outcome takes a hundred times the room of its verdict. They keep the largest, as the
+// likeliest to be costly.
 
 part of matchers
 
-// This many outcomes are kept for each expectation.
+// If neither list is longer than this, no pair is compared twice.
+const short_size = 100
+
+// Otherwise this many outcomes are kept for each expectation.
 const kept_count = 4
 
 // Both lists have a row for each expectation, and `fits` has a verdict for each element.
-data Comparisons { fits: List<List<Bool>>, kept: List<List<Kept>> }
+data Comparisons { fits: List<List<Bool>>, kept: List<KeptRow> }
+
+type KeptRow = by_index(List<Outcome?>) | largest(List<Kept>)
 
 // The outcome of the element at `index`.
 data Kept { index: Size, check_count: Int, outcome: Outcome }
 
-fn compare_all<T, E>(actual: [T], expected: [E], matcher: pure fn(T, E) -> Outcome) -> Comparisons {
+// `names_failures` says whether the result may name a pair that failed.
+fn compare_all<T, E>(
+  actual: [T],
+  expected: [E],
+  matcher: pure fn(T, E) -> Outcome,
+  names_failures: Bool,
+) -> Comparisons {
   claim result.are_of(actual, expected, matcher)
 
-  var fits = List<List<Bool>>(), kept = List<List<Kept>>()
+  var fits = List<List<Bool>>(), kept = List<KeptRow>()
   for expectation in expected {
+    if max(actual.size, expected.size) <= short_size {
+      outcomes = actual.map(element => {
+        outcome = matcher(element, expectation)
+        if outcome.passed or names_failures { some(outcome) } else { none }
+      })
+
+      fits.push(outcomes.map(outcome => outcome?.passed else false))
+      kept.push(:by_index(outcomes))
+      continue
+    }
+
     var verdicts = List.filled(actual.size, false), largest = List<Kept>()
     for index, element in actual {
       outcome = matcher(element, expectation)
@@ -29,7 +52,7 @@ fn compare_all<T, E>(actual: [T], expected: [E], matcher: pure fn(T, E) -> Outco
     }
 
     fits.push(verdicts)
-    kept.push(largest)
+    kept.push(:largest(largest))
   }
 
   Comparisons { fits, kept }
@@ -75,7 +98,13 @@ fn Comparisons.outcome<T, E>(
 
   claim result == matcher(actual[index], expected[row])
 
-  if @kept[row].first_where(kept => kept.index == index) is some(kept) { return kept.outcome }
+  match @kept[row] {
+    :by_index(outcomes) => if outcomes[index] is some(outcome) { return outcome }
+    :largest(largest) => if largest.first_where(kept => kept.index == index) is some(kept) {
+      return kept.outcome
+    }
+  }
+
   matcher(actual[index], expected[row])
 }
 
@@ -90,8 +119,13 @@ spec fn Comparisons.are_of<T, E>(
       and (every index in 0..actual.size {
         @fits[row][index] == matcher(actual[index], expected[row]).passed
       })
-      and every kept in @kept[row] {
-        kept.index < actual.size and kept.outcome == matcher(actual[kept.index], expected[row])
+      and match @kept[row] {
+        :by_index(outcomes) => outcomes.size == actual.size and every index, slot in outcomes {
+          if slot is some(outcome) { outcome == matcher(actual[index], expected[row]) }
+        }
+        :largest(largest) => every kept in largest {
+          kept.index < actual.size and kept.outcome == matcher(actual[kept.index], expected[row])
+        }
       }
   }
 }

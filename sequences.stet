@@ -42,8 +42,8 @@ pub fn in_order<T, E>(
 }
 
 // Passes if the elements can be paired off with the expectations, one to one, so that each meets
-// its own. It compares every pair, and may compare some again, which is why `matcher` has to be
-// pure.
+// its own. It compares every pair. If a list has over 100 elements it may compare some again, which
+// is why `matcher` has to be pure.
 //
 // A failure names each expectation that's left over. Each element that's left over is set against
 // the one of those that it comes closest to, which points to the part of it that's wrong.
@@ -56,7 +56,7 @@ pub fn in_any_order<T, E>(
 ) -> Outcome {
   claim result.passed == (actual.size == expected.size and can_pair(actual, expected, matcher))
 
-  comparisons = compare_all(actual, expected, matcher)
+  comparisons = compare_all(actual, expected, matcher, names_failures: true)
   (pairs, matches) = pair_up(actual, expected, matcher, comparisons, show_expected)
   var outcome = all_of([has_size(actual, expected.size)] + matches)
   if not outcome.passed {
@@ -75,7 +75,7 @@ pub fn includes<T, E>(
 ) -> Outcome {
   claim result.passed == (actual.size >= expected.size and can_pair(actual, expected, matcher))
 
-  comparisons = compare_all(actual, expected, matcher)
+  comparisons = compare_all(actual, expected, matcher, names_failures: false)
   (_, matches) = pair_up(actual, expected, matcher, comparisons, show_expected)
   size = check(
     actual.size >= expected.size,

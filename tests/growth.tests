@@ -111,6 +111,23 @@ test "whatever a matcher does with inner outcomes, short lists nest in good time
   expect run_levels(levels).passed == is_true
 }
 
+test "longer lists nest in good time if the matcher returns the inner outcome" {
+  level = Level {
+    size: 101,
+    expected_size: 101,
+    index: 100,
+    row: 50,
+    allows_others: false,
+    use: :returns,
+  }
+
+  levels = List.filled(40, level)
+  expect run_levels(levels).passed
+  expect run_levels(levels + [Level { ..level, use: :fails_anyway }])
+    .report()
+    .ends_with("[100]".repeat(41) + ": expected to be fine, found it should be the last")
+}
+
 fn depth(outcome: Outcome) -> Int {
   match outcome.node {
     :check(_) => 1
