@@ -1,4 +1,7 @@
-import matchers { Mismatch, Outcome, all_of, any_of, at, check, every_element, negate }
+import matchers {
+  Mismatch, Outcome, all_of, any_of, at, check, contains, equals, equals_text, every_element,
+  negate,
+}
 import ./formulas { Formula, run }
 
 fn may_enter(is_adult: Bool) -> Outcome {
@@ -103,4 +106,28 @@ test "a pass is reported in good time, even for a thread of replies that's 50,00
   }
 
   expect outcome.report().count("for every element of replies") == 50_000
+}
+
+test "a byte order mark can be seen in a report" {
+  expect equals_text("\u{feff}id", "id").report()
+    == `line 1, column 1: expected to equal "id", found "\u{feff}id"`
+}
+
+test "a no-break space is escaped when it's printed, but not in a failure's fields" {
+  outcome = equals("1\u{a0}000", "1 000")
+  expect outcome.report() == `expected to equal "1 000", found "1\u{a0}000"`
+  expect outcome.failures().map(failure => "{failure}") == [outcome.report()]
+  expect outcome.failures()[0].found == "\"1\u{a0}000\""
+}
+
+test "a zero-width space can be seen in a denial and in its description" {
+  outcome = negate(contains("a\u{200b}b", "\u{200b}"))
+  expect outcome.report()
+    == `line 1, column 2: expected not to contain "\u{200b}", found "a\u{200b}b"`
+  expect outcome.description() == `it should not contain "\u{200b}"`
+}
+
+test "emoji and accents keep their look" {
+  text = "\u{1f469}\u{200d}\u{1f4bb} e\u{301}"
+  expect equals(text, "x").report() == "expected to equal \"x\", found \"{text}\""
 }
