@@ -14,6 +14,7 @@
 4. When a negated check fails, the report names what matched and shouldn't have.
 5. If the elements can be paired with the expectations in any order, they match. If they can't, they don't, and no element is ever used twice.
 6. The data that's being checked can't crash a matcher, or forge a line of its report.
+7. No report, description or printed failure has a raw U+00A0, U+00AD, U+2000 to U+200B, U+202F, U+2060 or U+FEFF.
 
 ## Other rules that a user would notice
 - Every check runs, even once the verdict is settled, so that all the failures are reported.

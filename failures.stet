@@ -7,7 +7,7 @@ pub data Failure { path: List<Step>, expected: Expectation, found: Text }
 
 Failure is Shown {
   fn text(self) -> Text {
-    claim is_plain_line(result)
+    claim is_plain_line(result) and hides_nothing(result)
 
     failure_line(@path, @expected, @found)
   }
@@ -125,7 +125,7 @@ fn about(path: [Step], message: Str) -> Text {
 
 // Escapes whatever could start a new line or control a terminal, since the data isn't trusted.
 fn printable(text: Str) -> Text {
-  claim is_plain_line(result)
+  claim is_plain_line(result) and hides_nothing(result)
 
   var escaped = ""
   for char in text.chars {
@@ -144,4 +144,11 @@ fn printable(text: Str) -> Text {
 // There's no ASCII control character, such as a line break or an escape.
 pub spec fn is_plain_line(text: [u8]) -> Bool {
   every byte in text { byte >= ' ' and byte != 0x7f }
+}
+
+// None of the characters that rule 7 of NOTES.md lists is there to be overlooked.
+pub spec fn hides_nothing(text: Str) -> Bool {
+  every char in text.chars {
+    not ([0xa0, 0xad, 0x202f, 0x2060, 0xfeff].has(Int(char)) or 0x2000 <= Int(char) <= 0x200b)
+  }
 }

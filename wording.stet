@@ -25,7 +25,7 @@ pub fn Outcome.verify(self) fails Mismatch {
 pub fn Outcome.report(self) -> Text {
   // No text can add a line, since the number of them follows from the tree's shape alone.
   claim break_count(result) + 1 == if @passed { 1 } else { line_count(self) }
-  claim is_plain_text(result)
+  claim is_plain_text(result) and hides_nothing(result)
 
   if @passed { return "passed: {@description()}" }
 
@@ -38,7 +38,7 @@ pub fn Outcome.report(self) -> Text {
 // Says what was expected, in one line, as in
 // `age should be at least 18 or guardian should be present`.
 pub fn Outcome.description(self) -> Text {
-  claim is_plain_line(result)
+  claim is_plain_line(result) and hides_nothing(result)
 
   var path = List<Step>(), pieces = List<Text>()
   describe(self, edit path, edit pieces, is_nested: false)
@@ -78,10 +78,10 @@ pub spec fn break_count(text: [u8]) -> Int { text.count(byte => byte == '\n') }
 // `path` leads to the outcome that's being added. `has_bullet` says that the next line begins an
 // alternative.
 type Report { path: List<Step> = [], lines: List<Text> = [], has_bullet: Bool = false }
-  claim every line in @lines { is_plain_line(line) }
+  claim every line in @lines { is_plain_line(line) and hides_nothing(line) }
 
 fn Report.add(edit self, outcome: Outcome, indent: Str) {
-  proved require is_plain_line(indent)
+  proved require is_plain_line(indent), hides_nothing(indent)
 
   claim @lines.size == (old @lines).size + line_count(outcome)
 
@@ -112,6 +112,7 @@ fn Report.add(edit self, outcome: Outcome, indent: Str) {
 
 fn Report.add_line(edit self, indent: Str, line: Str) {
   proved require is_plain_line(indent), is_plain_line(line)
+  proved require hides_nothing(indent), hides_nothing(line)
 
   @lines.push(if @has_bullet { "{indent.trim_suffix("  ")}- {line}" } else { "{indent}{line}" })
   @has_bullet = false

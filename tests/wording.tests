@@ -131,3 +131,40 @@ test "emoji and accents keep their look" {
   text = "\u{1f469}\u{200d}\u{1f4bb} e\u{301}"
   expect equals(text, "x").report() == "expected to equal \"x\", found \"{text}\""
 }
+
+// Each place where a caller's text can end up has `text`, and is printed in each way that it can
+// be.
+fn printed_everywhere(text: Str) -> List<Text> {
+  leaf = check(false, "be {text}", "a {text}")
+  inner = at(:field("f{text}"), at(:case("c{text}"), at(:key("k{text}"), leaf)))
+  outcome = at(:key(text), any_of([inner, inner.described_as("be called {text}")]))
+  elements = at(:field("f{text}"), every_element([1], _ => outcome))
+  var printed: List<Text> = [outcome.report(), negate(outcome).report(), elements.description()]
+  printed.append(["{outcome}", "{outcome.failures()[0]}", "{outcome.failures()}"])
+  outcome.verify() catch mismatch { printed.push("{mismatch}") }
+  printed
+}
+
+const unseen = "\u{a0}\u{ad}\u{2000}\u{2001}\u{2002}\u{2003}\u{2004}\u{2005}\u{2006}\u{2007}"
+  + "\u{2008}\u{2009}\u{200a}\u{200b}\u{202f}\u{2060}\u{feff}"
+
+fn as_printed(char: Char) -> Text {
+  match char {
+    '\n' => `\n`
+    '\r' => `\r`
+    '\t' => `\t`
+    _ if char.is_unsafe_to_print() or unseen.contains("{char}") => `\u{` + Int(char).hex(1) + "}"
+    else => "{char}"
+  }
+}
+
+test "in all of Unicode, just the unsafe and the unseen characters are escaped, wherever they are" {
+  plane = each(0..17)
+  chars = List.filled_by(0x1_0000, i => u32(plane * 0x1_0000 + i)).filter_map(Char.of)
+  escaped = chars.map(as_printed).join("")
+  printed = printed_everywhere(Text.from_chars(chars))
+  for i, pattern in printed_everywhere("@") {
+    is_right = printed[i] == pattern.replace("@", escaped)
+    expect is_right
+  }
+}
