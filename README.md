@@ -57,6 +57,8 @@ A matcher that compares or displays values also takes functions to do so, as in 
 | `verify()` | Nothing if it passed, and otherwise fails with a `Mismatch` that holds the report |
 | `node` | The result tree, for printing it another way |
 
+Reports, descriptions and printed failures escape control characters, marks that change the direction of text, and some that are hard to see: U+00A0, U+00AD, U+2000 to U+200B, U+202F, U+2060 and U+FEFF. So a byte order mark shows as `found "\u{feff}id"`. Different texts can still look alike, since joiners, variation selectors, combining accents and look-alike letters print as they are.
+
 An outcome keeps the words of every check, even one that passed, so a million elements take about 0.1 s. `in_any_order` and `includes` compare every pair, which for 2,000 numbers takes about 0.2 s, and for 10,000 from 5 to 10 s. Trees are walked by recursion, which is tested to a depth of 50,000, and can run out of stack at twice that.
 
 If neither list has more than 100 elements, `in_any_order` and `includes` compare each pair just once, so you can nest them whatever your matcher does with the inner outcome. For that, `in_any_order` holds the outcomes of all the pairs until it returns, and `includes` those that passed. That's 2 GB if 100 elements are paired in any order by a matcher that makes 1,000 checks. It helps to keep outcomes small, as by showing a folder's name and not its whole tree.
@@ -73,7 +75,8 @@ The proofs assume the claims of Stet's own library, and all but the last are abo
 - **Any order.** `in_any_order` passes exactly when the elements can be paired one to one with the expectations, and `includes` exactly when each expectation can have an element of its own. This is for lists of Int, with a matcher that may accept any set of pairs. Their paths, that a failed pairing leaves as little over as it can, and the choice of the nearest expectation are only tested.
 - **Values.** `is_case`, `absent`, `has_size` and `is_empty` give the right verdict, and on Ints so do `equals`, `satisfies`, `between` and the four bounds.
 - **Text.** `equals_text`, `starts_with`, `ends_with`, `contains` and `has_only` give the right verdict, and a failure that points into the text has its offset's line and column. A failed `has_only` points to the first character that isn't allowed. A denied `contains` points to the first occurrence, and a denied `starts_with` or `ends_with` to where the match begins. A failed `equals_text` or `starts_with` points to the end of the shorter text, or at most 3 bytes before the first byte that differs. Exactly which character those two, `ends_with` and `is_blank` blame is only tested.
-- **No forged lines.** The number of lines in a report follows from the tree's shape, whatever text is in it. Apart from its line breaks, it has no ASCII control character, and nor does a description or a printed failure. Escaping the rest of Unicode's, and how escapes are spelled, is only tested.
+- **No forged lines.** The number of lines in a report follows from the tree's shape, whatever text is in it. Apart from its line breaks, it has no ASCII control character, and nor does a description or a printed failure. Escaping the rest of Unicode's is only tested.
+- **Unseen characters.** None of the hard-to-see characters that are listed above is ever raw in a report, a description or a printed failure. That an escape takes its place, how that's spelled, and that other characters print as they are, is only tested.
 - **No panics.** The text matchers, `in_order` and `includes` don't panic. Nor do `in_any_order`, `negate`, `failures()`, `report()` and `description()`, unless a tree is too deep for the stack, or `in_any_order` counts 2^63 failures. `in_any_order` and `includes` are proved for the same Int lists as above. This leaves out your own functions, and running out of memory.
 
 The rest is only tested: the verdicts of `close_to`, `is_blank` and comparisons of other types, the words of every check, report and description, how long anything takes, and that the other matchers don't panic. tests/nested.tests nests the real matchers in one another on generated data, denied and not. It follows each failure's path through the data, and compares the whole list of failures with a plain model's, unless a list could be paired in several ways.

@@ -123,7 +123,8 @@ fn about(path: [Step], message: Str) -> Text {
   if path.is_empty() { printable(message) } else { printable("{path_text(path)}: {message}") }
 }
 
-// Escapes whatever could start a new line or control a terminal, since the data isn't trusted.
+// Escapes whatever could start a new line or control a terminal, since the data isn't trusted,
+// and whatever a reader would overlook.
 fn printable(text: Str) -> Text {
   claim is_plain_line(result) and hides_nothing(result)
 
@@ -133,12 +134,18 @@ fn printable(text: Str) -> Text {
       '\n' => escaped.add("\\n")
       '\r' => escaped.add("\\r")
       '\t' => escaped.add("\\t")
-      _ if char.is_unsafe_to_print() => escaped.add("\\u\{{Int(char).hex(1)}\}")
+      _ if char.is_unsafe_to_print() or is_unseen(char) => escaped.add("\\u\{{Int(char).hex(1)}\}")
       else => escaped.push_char(char)
     }
   }
 
   escaped
+}
+
+// These look like a plain space, or like nothing. Joiners, variation selectors and combining
+// accents are left out, so that emoji and scripts keep their look.
+fn is_unseen(char: Char) -> Bool {
+  char is '\u{a0}' | '\u{ad}' | '\u{2000}'..='\u{200b}' | '\u{202f}' | '\u{2060}' | '\u{feff}'
 }
 
 // There's no ASCII control character, such as a line break or an escape.
