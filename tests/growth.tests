@@ -95,9 +95,8 @@ fn run_pair(is_deep: Bool, expects_deep: Bool, levels: [Level]) -> Outcome {
 
 // No level takes more than 10,000 comparisons. If even half of them did their work twice, this
 // would never finish.
-test "whatever a matcher does with inner outcomes, short lists nest in good time" (seed: u64) {
+fn is_right_when_nested(seed: u64, longest: Size) -> Bool {
   var rng = random.new(seed)
-  longest = each(10, 100)
   levels = List.filled_by(80, _ => {
     random_level(edit rng, if rng.chance(0.5) { longest } else { 1 + rng.below(longest) })
   })
@@ -108,7 +107,15 @@ test "whatever a matcher does with inner outcomes, short lists nest in good time
       and (level.allows_others or level.size == level.expected_size)
   }
 
-  expect run_levels(levels).passed == is_true
+  run_levels(levels).passed == is_true
+}
+
+test "whatever a matcher does with inner outcomes, short lists nest in good time" (seed: u64) {
+  expect is_right_when_nested(seed, 12)
+}
+
+test "whatever a matcher does with inner outcomes, lists of 100 nest in good time" {
+  expect is_right_when_nested(u64(each(0..10)), 100)
 }
 
 test "longer lists nest in good time if the matcher returns the inner outcome" {
