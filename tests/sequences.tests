@@ -177,12 +177,26 @@ test "includes asks for as many elements as are expected" {
       expected to have at least 2 elements, found 1 element
       expected to have an element that matches 1, found only ones that other expectations need
     """
+}
+
+test "denying includes names only the element that matched" {
+  outcome = at(:field("roles"), negate(includes(["user", "admin"], ["admin"], equals)))
+  expect outcome.failures().size == 1
+  expect outcome.report() == """
+    roles: expected not to include ["admin"]:
+      roles[1]: expected not to equal "admin", found "admin"
+    """
   expect negate(includes([3, 1, 2], [2], equals)).report() == """
     expected not to include [2]:
-      expected at least one of these:
-        - expected not to have at least 1 element, found 3 elements
-        - [2]: expected not to equal 2, found 2
+      [2]: expected not to equal 2, found 2
     """
+}
+
+test "denying includes names an element for each expectation, or the size if there are none" {
+  expect negate(includes([1, 2, 3], [3, 1], equals)).failures().map(failure => "{failure}")
+    == ["[2]: expected not to equal 3, found 3", "[0]: expected not to equal 1, found 1"]
+  expect negate(includes([1, 2, 3], List<Int>(), equals)).failures().map(failure => "{failure}")
+    == ["expected not to have at least 0 elements, found 3 elements"]
 }
 
 test "in any order, equal elements make lists that sort the same" (
