@@ -15,6 +15,7 @@
 5. If the elements can be paired with the expectations in any order, they match. If they can't, they don't, and no element is ever used twice.
 6. The data that's being checked can't crash a matcher, or forge a line of its report.
 7. No report, description or printed failure has a raw U+00A0, U+00AD, U+2000 to U+200B, U+202F, U+2060 or U+FEFF.
+8. Every reason for a denied `includes` that has expectations lies in an element that matched.
 
 ## Other rules that a user would notice
 - Every check runs, even once the verdict is settled, so that all the failures are reported.

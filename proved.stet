@@ -294,6 +294,26 @@ spec fn names_element(outcome: Outcome, index: Size, part: Outcome) -> Bool {
   }
 }
 
+pub fn includes_names_what_matched(actual: [Map<Int, Outcome>], expected: [Int]) -> Outcome {
+  claim if result.passed and expected.size > 0 {
+    every failure: Failure {
+      if is_reason(result, failure) { is_in_a_match(actual, expected, failure) }
+    }
+  }
+
+  includes(actual, expected, outcome_for)
+}
+
+// The failure is a reason why some element met some expectation, under that element's index.
+spec fn is_in_a_match(actual: [Map<Int, Outcome>], expected: [Int], failure: Failure) -> Bool {
+  any index, outcomes in actual {
+    any expectation in expected {
+      outcome_for(outcomes, expectation).passed
+        and is_reason_at(:index(index), outcome_for(outcomes, expectation), failure)
+    }
+  }
+}
+
 pub fn has_only_asks_of_each(text: Str, allowed: Set<Char>) -> Outcome {
   claim result.passed == every char in text.chars { allowed.has(char) }
   claim result.passed

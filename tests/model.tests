@@ -219,17 +219,13 @@ fn judge_pairing(items: [Value], patterns: [Pattern], allows_others: Bool) -> Ru
   best = ways[0]
 
   var parts = List<Ruling>(), free = List<Int>()
-  parts.push(
-    if allows_others {
-      fact(
-        items.size >= patterns.size,
-        "have at least {elements(patterns.size)}",
-        elements(items.size),
-      )
-    } else {
-      judge_size(items, patterns.size)
-    }
-  )
+  if not allows_others {
+    parts.push(judge_size(items, patterns.size))
+  } else if patterns.is_empty() or best.has(none) {
+    // A denial names only the paired elements, if there are any.
+    phrase = "have at least {elements(patterns.size)}"
+    parts.push(fact(items.size >= patterns.size, phrase, elements(items.size)))
+  }
 
   for row, partner in best {
     if partner is some(i) {
