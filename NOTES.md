@@ -29,4 +29,5 @@
 - A text matcher points to one position: the first at fault, or for `ends_with` the last. If no one position is at fault, as when `contains` finds nothing, the path ends at the text.
 - A text matcher shows a text of 60 bytes whole. Of a longer one it shows at most 60, starting up to 20 before that position. A heading lists 8 expectations and counts the rest. Neither affects a verdict.
 - Reports, descriptions and printed failures escape control characters and those of rule 7, as in `\u{feff}`. Joiners, variation selectors and combining accents print as they are. The fields of a `Failure` hold what the matcher gave, with nothing more escaped.
+- A denied `includes` with no expectations names the list's size, as in "expected not to have at least 0 elements". Denials of `in_order` and `in_any_order` always name it, since they ask for a size.
 - When `in_any_order` fails, an element that's left over is explained against the leftover expectation that gives the fewest failures. The closest elements choose first, a tie goes to the earlier one, and any that remain are reported as ones that should be absent.

@@ -66,7 +66,8 @@ pub fn in_any_order<T, E>(
   outcome.described_as("match {listed(expected, show_expected)} in any order")
 }
 
-// Like `in_any_order`, but the list may have other elements too.
+// Like `in_any_order`, but the list may have other elements too. If it's negated, it names what
+// matched in the paired elements.
 pub fn includes<T, E>(
   actual: [T],
   expected: [E],
@@ -82,7 +83,10 @@ pub fn includes<T, E>(
     "have at least {element_count(expected.size)}",
     element_count(actual.size),
   )
-  all_of([size] + matches).described_as("include {listed(expected, show_expected)}")
+
+  // A denial would name a size that's enough, so that's left out unless there's nothing else.
+  parts = if size.passed and not matches.is_empty() { matches } else { [size] + matches }
+  all_of(parts).described_as("include {listed(expected, show_expected)}")
 }
 
 // Whether each expectation can be given an element of its own that meets it.
