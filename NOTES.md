@@ -1,11 +1,7 @@
 # Notes
 
 ## Open questions about the spec
-- When a list can't be paired up in any order, no one element need be at fault: of `[1, 2]` against `[1, 1]`, either expectation could be the one that goes without. The report names what one largest pairing leaves over.
-- Must rule 6 hold at any depth? Data that's nested 100,000 deep, or a chain that alternates `and` and `or` 500,000 times, can run a report, a description or `negate` out of stack. Walking trees without recursion would end that, at the cost of longer code and new proofs.
-- Is it acceptable for a description to change with the data? Denying that a map's "pin" equals "0000" is described as `["pin"] should not be present` when there's no such entry, which is stricter than what was asked. The verdict is right. The alternative is to make callers give a phrase to `entry`, `element`, `present` and `in_case`.
-- Should invisible characters be escaped? Only those that are unsafe to print are, so a header that begins with a byte order mark looks like `expected to equal "id", found "id"`. Escaping more would also change the look of some emoji and scripts.
-- Should a failed `includes` point to the field of its nearest miss, as `in_any_order` does? It names only the list and the expectation that went without, since no element is wrong to be there.
+None.
 
 ## Rules that must always hold
 1. A check passes exactly when Boolean logic says so. Negating twice changes nothing, denying that all checks pass is the same as saying that some check fails, and the order of alternatives never changes the verdict.
@@ -13,7 +9,7 @@
 3. Each reason names the field, element or text position at fault, with what was expected and what was found. A check that passed is never blamed.
 4. When a negated check fails, the report names what matched and shouldn't have.
 5. If the elements can be paired with the expectations in any order, they match. If they can't, they don't, and no element is ever used twice.
-6. The data that's being checked can't crash a matcher, or forge a line of its report.
+6. The data that's being checked can't crash a matcher, or forge a line of its report. This needn't hold beyond a depth of 50,000 levels. Each change between `and` and `or` in a chain adds a level.
 7. No report, description or printed failure has a raw U+00A0, U+00AD, U+2000 to U+200B, U+202F, U+2060 or U+FEFF.
 8. Every reason for a denied `includes` that has expectations lies in an element that matched.
 
@@ -22,7 +18,6 @@
 - `all_of([])` and `every_element` of an empty list pass. `any_of([])` and `some_element` of an empty list fail. Each is a single check of the value or the list itself, which its denial names, as in "expected not to have only matching elements, found no elements". So with no parts, the two sides of De Morgan's laws have the same verdict in different words.
 - `and` and `or` merge groups of their own kind, so `a.or(b.or(c))` lists three alternatives. A group of 1,000 parts or more on the right stays a part of its own.
 - If `present`, `entry` or `element` asks nothing of the value, by `all_of([])` or `none_of([])`, its denial says "expected not to be present, found a value", without showing it. `in_case` names the case.
-- A description covers only the checks that ran. It can't say what would have been asked of an empty list's elements, a missing value or another case, so use `described_as` where that matters.
 - `failures()` lists every failed alternative, though mending one would do. Only the report and the tree show which are alternatives.
 - A NaN fails every comparison, so it passes every negated one. Nothing is within a NaN or a negative tolerance.
 - Indexes and byte offsets count from 0. Lines and columns count from 1, a line ends at LF, and a column is a Char. Text is compared exactly, with no folding or normalizing.
@@ -30,4 +25,6 @@
 - A text matcher shows a text of 60 bytes whole. Of a longer one it shows at most 60, starting up to 20 before that position. A heading lists 8 expectations and counts the rest. Neither affects a verdict.
 - Reports, descriptions and printed failures escape control characters and those of rule 7, as in `\u{feff}`. Joiners, variation selectors and combining accents print as they are. The fields of a `Failure` hold what the matcher gave, with nothing more escaped.
 - A denied `includes` with no expectations names the list's size, as in "expected not to have at least 0 elements". Denials of `in_order` and `in_any_order` always name it, since they ask for a size.
+- When a list can't be paired up in any order, the report names what one largest pairing leaves over. Of `[1, 2]` against `[1, 1]`, either expectation could be the one that goes without.
+- A failed `includes` names the list and each expectation that went without. It doesn't point to a nearest miss, since no element is wrong to be there.
 - When `in_any_order` fails, an element that's left over is explained against the leftover expectation that gives the fewest failures. The closest elements choose first, a tie goes to the earlier one, and any that remain are reported as ones that should be absent.

@@ -57,9 +57,11 @@ A matcher that compares or displays values also takes functions to do so, as in 
 | `verify()` | Nothing if it passed, and otherwise fails with a `Mismatch` that holds the report |
 | `node` | The result tree, for printing it another way |
 
+A description may change with the data, since it covers only the checks that ran. It can't say what would have been asked of an empty list's elements, a missing value or another case. Denying that a map's "pin" equals "0000" is described as `["pin"] should not be present` when there's no such entry. For words that stay the same, use `described_as`.
+
 Reports, descriptions and printed failures escape control characters, marks that change the direction of text, and some that are hard to see: U+00A0, U+00AD, U+2000 to U+200B, U+202F, U+2060 and U+FEFF. So a byte order mark shows as `found "\u{feff}id"`. Different texts can still look alike, since joiners, variation selectors, combining accents and look-alike letters print as they are.
 
-An outcome keeps the words of every check, even one that passed, so a million elements take about 0.1 s. `in_any_order` and `includes` compare every pair, which for 2,000 numbers takes about 0.2 s, and for 10,000 from 5 to 10 s. Trees are walked by recursion, which is tested to a depth of 50,000, and can run out of stack at twice that.
+An outcome keeps the words of every check, even one that passed, so a million elements take about 0.1 s. `in_any_order` and `includes` compare every pair, which for 2,000 numbers takes about 0.2 s, and for 10,000 from 5 to 10 s. Trees are walked by recursion, which is tested to a depth of 50,000, and can run out of stack at twice that. Each change between `and` and `or` in a chain adds a level. A report indents each level of failed alternatives, so at that depth it can take gigabytes.
 
 If neither list has more than 100 elements, `in_any_order` and `includes` compare each pair just once, so you can nest them whatever your matcher does with the inner outcome. For that, `in_any_order` holds the outcomes of all the pairs until it returns, and `includes` those that passed. That's 2 GB if 100 elements are paired in any order by a matcher that makes 1,000 checks. It helps to keep outcomes small, as by showing a folder's name and not its whole tree.
 
