@@ -74,7 +74,7 @@ The proofs assume the claims of Stet's own library, and all but the last are abo
 - **Failures.** `failures()` is empty exactly when the outcome passed. It lists every failed check that isn't inside a part that passed, with its path and its words, and nothing else. Their order is only tested.
 - **Denials.** The failures of `negate(outcome)` are exactly the checks that made `outcome` pass, each with its path, what it found and the opposite expectation.
 - **Paths.** `field`, `in_case`, `present`, `element`, `entry`, `every_element`, `some_element`, `every_entry`, `some_entry` and `in_order` give the right verdict. Denied or not, they pass on the reasons of just the parts that are responsible, under the right field, case, index or key. What `in_order` says of sizes, and of an extra or a missing element, is only tested.
-- **Any order.** `in_any_order` passes exactly when the elements can be paired one to one with the expectations, and `includes` exactly when each expectation can have an element of its own. This is for lists of Int, with a matcher that may accept any set of pairs. If `includes` has expectations, each reason for its denial is a check that passed in an element that met one of them, under that element's index, whatever outcomes the matcher returns. That it names just the paired elements, and all of them, their other paths, that a failed pairing leaves as little over as it can, and the choice of the nearest expectation are only tested.
+- **Any order.** `in_any_order` passes exactly when the elements can be paired one to one with the expectations, and `includes` exactly when each expectation can have an element of its own. This is for lists of Int, with a matcher that may accept any set of pairs. If `includes` has expectations, each reason for its denial is a check that passed in an element that met one of them, under that element's index, whatever outcomes the matcher returns. The rest is only tested: that such a denial names exactly the paired elements, the other paths of these two matchers, that a failed pairing leaves as little over as it can, and the choice of the nearest expectation.
 - **Values.** `is_case`, `absent`, `has_size` and `is_empty` give the right verdict, and on Ints so do `equals`, `satisfies`, `between` and the four bounds.
 - **Text.** `equals_text`, `starts_with`, `ends_with`, `contains` and `has_only` give the right verdict, and a failure that points into the text has its offset's line and column. A failed `has_only` points to the first character that isn't allowed. A denied `contains` points to the first occurrence, and a denied `starts_with` or `ends_with` to where the match begins. A failed `equals_text` or `starts_with` points to the end of the shorter text, or at most 3 bytes before the first byte that differs. Exactly which character those two, `ends_with` and `is_blank` blame is only tested.
 - **No forged lines.** The number of lines in a report follows from the tree's shape, whatever text is in it. Apart from its line breaks, it has no ASCII control character, and nor does a description or a printed failure. Escaping the rest of Unicode's is only tested.
