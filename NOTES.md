@@ -11,7 +11,9 @@ None.
 5. If the elements can be paired with the expectations in any order, they match. If they can't, they don't, and no element is ever used twice.
 6. The data that's being checked can't crash a matcher, or forge a line of its report. This needn't hold beyond a depth of 50,000 levels. Each change between `and` and `or` in a chain adds a level.
 7. No report, description or printed failure has a raw U+00A0, U+00AD, U+2000 to U+200B, U+202F, U+2060 or U+FEFF.
-8. Every reason for a denied `includes` that has expectations lies in an element that matched.
+8. Every reason for a denied `includes` that has expectations lies in an element that matched. The same goes for `includes_in_order` and `includes_run`.
+9. A report of `lined_up`, within its limit of 100 differences, is a shortest repair. Removing the extra elements, supplying the missing ones and correcting the failed pairs makes the list match, and no fewer such changes would.
+10. A match with gaps (`includes_in_order`), or a run (`includes_run`), is found whenever one exists, and never otherwise.
 
 ## Other rules that a user would notice
 - Every check runs, even once the verdict is settled, so that all the failures are reported.
@@ -24,7 +26,11 @@ None.
 - A text matcher points to one position: the first at fault, or for `ends_with` the last. If no one position is at fault, as when `contains` finds nothing, the path ends at the text.
 - A text matcher shows a text of 60 bytes whole. Of a longer one it shows at most 60, starting up to 20 before that position. A heading lists 8 expectations and counts the rest. Neither affects a verdict.
 - Reports, descriptions and printed failures escape control characters and those of rule 7, as in `\u{feff}`. Joiners, variation selectors and combining accents print as they are. The fields of a `Failure` hold what the matcher gave, with nothing more escaped.
-- A denied `includes` with no expectations names the list's size, as in "expected not to have at least 0 elements". Denials of `in_order` and `in_any_order` always name it, since they ask for a size.
+- `includes`, `includes_in_order` and `includes_run` pass with no expectations, and their denial then names the list's size, as in "expected not to have at least 0 elements". Denials of `in_order`, `lined_up` and `in_any_order` always name it, since they ask for a size.
 - When a list can't be paired up in any order, the report names what one largest pairing leaves over. Of `[1, 2]` against `[1, 1]`, either expectation could be the one that goes without.
 - A failed `includes` names the list and each expectation that went without. It doesn't point to a nearest miss, since no element is wrong to be there.
 - When `in_any_order` fails, an element that's left over is explained against the leftover expectation that gives the fewest failures. The closest elements choose first, a tie goes to the earlier one, and any that remain are reported as ones that should be absent.
+- `lined_up` reports a failed pair under the element's index, an extra element as one that should be absent, and a missing one at the list's path, "before index 1" or "at the end". A line about the sizes comes first if they differ, and isn't a difference. The rest follow in the lists' order.
+- Of the ways to line up that have the fewest differences, `lined_up` takes the one with the fewest failures. If some still tie, then where they first part, a pair beats an extra element, which beats a missing one.
+- In `includes_in_order`, each expectation takes the earliest element that meets it after the last one taken. The first to go without is the only failure. A denial names the elements taken.
+- A failed `includes_run` gives only the failures of the nearest run. Of the places where the whole run fits, that has the fewest failed pairs, then the fewest failures, then the lowest index. If there's no such place, or none has a pair that passes, the one failure is at the list's path. A denial names the earliest run.
