@@ -7,7 +7,7 @@ pub module
 
 import ./pairing { Pairing }
 
-part failures, wording, values, records, text, collections, sequences, comparisons
+part failures, wording, values, records, text, collections, sequences, comparisons, subsequences
 
 // A group with this many parts isn't merged into what comes before it, since moving them all at
 // each link of a chain would take quadratic time. So a chain that grows at its front gains a level

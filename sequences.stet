@@ -78,11 +78,7 @@ pub fn includes<T, E>(
 
   comparisons = compare_all(actual, expected, matcher, names_failures: false)
   (_, matches) = pair_up(actual, expected, matcher, comparisons, show_expected)
-  size = check(
-    actual.size >= expected.size,
-    "have at least {element_count(expected.size)}",
-    element_count(actual.size),
-  )
+  size = has_at_least(actual, expected.size)
 
   // A denial would name a size that's enough, so that's left out unless there's nothing else.
   parts = if size.passed and not matches.is_empty() { matches } else { [size] + matches }
@@ -227,6 +223,10 @@ fn unpaired(partners: [Size?]) -> List<Size> {
   }
 
   places
+}
+
+fn has_at_least<T>(actual: [T], size: Size) -> Outcome {
+  check(actual.size >= size, "have at least {element_count(size)}", element_count(actual.size))
 }
 
 fn surplus(take found: Text) -> Outcome { check(false, "be absent", found) }
