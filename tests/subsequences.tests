@@ -1,4 +1,4 @@
-import matchers { equals, includes_in_order, negate, starts_with }
+import matchers { equals, includes_in_order, includes_run, negate, starts_with }
 import ./lists { Sample, lines, samples }
 
 test "with gaps, other elements may lie anywhere" {
@@ -78,4 +78,98 @@ test "with gaps, the result is that of trying every way" (seed: u64) {
         == sample.expected.flat_map(row => sample.reasons(way[row], row))
     }
   }
+}
+
+test "a run may begin inside a false start" {
+  expect includes_run([1, 1, 1, 2], [1, 1, 2], equals).report()
+    == "passed: it should include [1, 1, 2] as a run"
+}
+
+test "if no run fits or has a pair that passes, the failure is the list's" {
+  none_found: List<Text> = ["expected to have a run that matches [8, 9], found none"]
+  expect lines(includes_run([1, 2, 3], [8, 9], equals)) == none_found
+  expect lines(includes_run([8], [8, 9], equals)) == none_found
+
+  // These would only pass in runs that hang over an end.
+  expect lines(includes_run([9, 0, 8], [8, 9], equals)) == none_found
+  expect includes_run([1], [8], equals, n => "<{n}>").report() == """
+    expected to include [<8>] as a run:
+      expected to have a run that matches [<8>], found none
+    """
+}
+
+test "only the nearest run's failures are given" {
+  expect includes_run([1, 0, 0, 1, 9, 3, 1, 2], [1, 2, 3], equals).report() == """
+    expected to include [1, 2, 3] as a run:
+      [4]: expected to equal 2, found 9
+    """
+}
+
+test "denying a run names the earliest, or the size if there are no expectations" {
+  denial = negate(includes_run([0, 1, 2, 1, 2], [1, 2], equals))
+  expect lines(denial)
+    == ["[1]: expected not to equal 1, found 1", "[2]: expected not to equal 2, found 2"]
+  expect denial.description() == "it should not include [1, 2] as a run"
+  expect lines(negate(includes_run([1, 2, 3], List<Int>(), equals)))
+    == ["expected not to have at least 0 elements, found 3 elements"]
+}
+
+// Compares every run in full, and gives the verdict and the reasons for it.
+fn judge_runs(sample: Sample) -> (Bool, List<Text>) {
+  rows = sample.expected
+  starts = sample.actual.filter(start => start + rows.size <= sample.actual.size)
+  scores = starts.map(start => {
+    counts = rows.map(row => sample.failure_counts[start + row][row])
+    (counts.count(count => count > 0), counts.sum(), start)
+  })
+
+  if scores.all(score => score.0 == rows.size) { return (false, []) }
+  (failed_pairs, _, start) = scores.sorted()[0]
+  named = rows.filter(row => failed_pairs == 0 or not sample.pair(start + row, row).passed)
+  (failed_pairs == 0, named.flat_map(row => sample.reasons(start + row, row)))
+}
+
+// Returns how often the pair that was compared the most was.
+fn expect_best_run(sample: Sample) -> Int {
+  var calls = Map<(Size, Size), Int>()
+  outcome = includes_run(sample.actual, sample.expected, (a, b) => {
+    calls.increment((a, b))
+    sample.pair(a, b)
+  })
+
+  (is_true, reasons) = judge_runs(sample)
+  expect outcome.passed == (is_true or sample.expected.is_empty())
+  failed = if outcome.passed { negate(outcome) } else { outcome }
+  if reasons.is_empty() {
+    expect failed.failures() is [only] and only.path.is_empty()
+  } else {
+    expect lines(failed) == reasons
+  }
+
+  calls.values().max() else 0
+}
+
+test "a run is chosen as if all were compared in full, and no pair is compared twice" (seed: u64) {
+  for sample in samples(seed, 10, 5) { expect expect_best_run(sample) <= 1 }
+}
+
+test "so it is in longer lists, where a pair may be compared twice past 100 elements" {
+  for sample in samples(u64(each(0..10)), 400, 100) {
+    expect expect_best_run(sample) <= if sample.actual.size <= 100 { 1 } else { 2 }
+  }
+}
+
+test "a long run that nearly matches at the far end takes few comparisons" {
+  numbers = List.filled_by(10_000, n => n)
+  var expected = copy numbers[5_000..], calls = 0
+  expected[0] = -1
+  expected[2_000] = -1
+  outcome = includes_run(numbers, expected, (a, b) => {
+    calls += 1
+    equals(a, b)
+  })
+
+  expect lines(outcome)
+    == ["[5000]: expected to equal -1, found 5000", "[7000]: expected to equal -1, found 7000"]
+  expect calls <= 3 * numbers.size
 }
