@@ -5,9 +5,19 @@
 
 pub module
 
+import ./alignment { Difference, Search }
 import ./pairing { Pairing }
 
-part failures, wording, values, records, text, collections, sequences, comparisons, subsequences
+part failures
+part wording
+part values
+part records
+part text
+part collections
+part sequences
+part comparisons
+part subsequences
+part repairs
 
 // A group with this many parts isn't merged into what comes before it, since moving them all at
 // each link of a chain would take quadratic time. So a chain that grows at its front gains a level

@@ -17,6 +17,26 @@ pub fn in_order<T, E>(
   show: fn(T) -> Text = shown,
   show_expected: fn(E) -> Text = shown,
 ) -> Outcome {
+  parts = match_in_place(actual, expected, matcher, show, show_expected)
+  all_in_order(parts, expected, show_expected)
+}
+
+fn all_in_order<E>(
+  take parts: List<Outcome>,
+  expected: [E],
+  show_expected: fn(E) -> Text,
+) -> Outcome {
+  all_of(parts).described_as("match {listed(expected, show_expected)} in order")
+}
+
+// Returns the check of the sizes, and then an outcome for each index of either list.
+fn match_in_place<T, E>(
+  actual: [T],
+  expected: [E],
+  matcher: fn(T, E) -> Outcome,
+  show: fn(T) -> Text,
+  show_expected: fn(E) -> Text,
+) -> List<Outcome> {
   var parts: List<Outcome> = [has_size(actual, expected.size)]
   for index in 0..max(actual.size, expected.size) {
     // The check of the sizes comes first, so each element's part is one place later.
@@ -38,7 +58,7 @@ pub fn in_order<T, E>(
     parts.push(at(:index(index), outcome))
   }
 
-  all_of(parts).described_as("match {listed(expected, show_expected)} in order")
+  parts
 }
 
 // Passes if the elements can be paired off with the expectations, one to one, so that each meets
