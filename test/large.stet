@@ -1,7 +1,8 @@
 // Runs large and deep inputs through optimized code, and prints how long each takes.
 import matchers {
   Outcome, all_of, at, at_least, at_most, check, contains, ends_with, equals, equals_text,
-  every_element, in_any_order, in_order, is_blank, negate, some_element,
+  every_element, in_any_order, in_order, includes_in_order, includes_run, is_blank, lined_up,
+  negate, some_element,
 }
 
 fn timed(name: Str, is_right: fn() -> Bool) {
@@ -59,6 +60,43 @@ fn any_order(size: Size) {
   })
 }
 
+fn lining_up(size: Size) {
+  numbers = List.filled_by(size, n => n)
+  timed("lined up, the same", () => lined_up(numbers, numbers, equals).passed)
+  timed("lined up, 100 missing", () => {
+    lined_up(numbers.filter(n => n % (size / 100) != 0), numbers, equals).failures().size == 101
+  })
+
+  timed("lined up, nothing in common", () => {
+    lined_up(numbers, numbers.map(n => -1 - n), equals).failures().size == size
+  })
+
+  // Every shift matches nearly as well as the right one.
+  timed("lined up, all alike but 4", () => {
+    marked = numbers.map(n => if n % (size / 4) == 0 { 1 } else { 0 })
+    lined_up(marked, numbers.map(_ => 0), equals).failures().size == 4
+  })
+}
+
+fn gaps_and_runs(size: Size) {
+  numbers = List.filled_by(size, n => n)
+  timed(
+    "with gaps",
+    () => includes_in_order(numbers, numbers.filter(n => n % 2 == 1), equals).passed,
+  )
+
+  second_half = numbers[size / 2..]
+  timed("a long run", () => includes_run(numbers, second_half, equals).passed)
+  timed("a long run with 5 wrong", () => {
+    wanted = second_half.map(n => if n % (size / 10) == 0 { -1 } else { n })
+    includes_run(numbers, wanted, equals).failures().size == 5
+  })
+
+  timed("a short run that's nowhere", () => {
+    includes_run(numbers, [-1, -2, -3], equals).failures().size == 1
+  })
+}
+
 fn deep_tree(depth: Size) {
   timed("deep tree", () => {
     var outcome = check(false, "be last", "a leaf")
@@ -76,5 +114,7 @@ fn main() {
   long_lists(1_000_000)
   long_texts(50_000_000)
   any_order(2_000)
+  lining_up(1_000_000)
+  gaps_and_runs(1_000_000)
   deep_tree(10_000)
 }

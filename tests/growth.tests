@@ -27,11 +27,14 @@ fn among_numbers(edit rng: Rng, take value: Value, take pattern: Pattern) -> (Va
   items.insert(place, value)
   patterns.insert(place, pattern)
 
-  kind = rng.below(6)
-  if kind > 0 { rng.shuffle(edit patterns) }
+  kind = rng.below(9)
+  if kind > 3 { rng.shuffle(edit patterns) }
   list_pattern: ListPattern = match kind {
     0 => :in_order(patterns)
-    1 => :includes(patterns)
+    1 => :lined_up(patterns)
+    2 => :includes_in_order(patterns)
+    3 => :includes_run(patterns)
+    4 => :includes(patterns)
     else => :in_any_order(patterns)
   }
 

@@ -176,6 +176,11 @@ fn judge_list(items: [Value], pattern: ListPattern) -> Ruling {
     :in_order(patterns) => judge_in_order(items, patterns)
     :in_any_order(patterns) => judge_pairing(items, patterns, allows_others: false)
     :includes(patterns) => judge_pairing(items, patterns, allows_others: true)
+    :lined_up(patterns) => judge_lined_up(items, patterns)
+    :includes_in_order([]) | :includes_run([]) =>
+      fact(true, "have at least 0 elements", elements(items.size))
+    :includes_in_order(patterns) => judge_with_gaps(items, patterns)
+    :includes_run(patterns) => judge_run(items, patterns)
   }
 }
 
@@ -194,6 +199,79 @@ fn judge_in_order(items: [Value], patterns: [Pattern]) -> Ruling {
 }
 
 fn stray(item: Value) -> Ruling { fact(false, "be absent", sketch(item)) }
+
+// The lists are too short to reach the limit of 100 differences.
+fn judge_lined_up(items: [Value], patterns: [Pattern]) -> Ruling {
+  rulings = patterns.map(pattern => judge_elements(items, pattern))
+  ways = line_ups(items, rulings, 0)
+    .sorted_by(way => (way.count(step => not step.is_true), all(way).reasons.size))
+  chosen_among(rulings, all([judge_size(items, patterns.size)] + ways[0]))
+}
+
+// Every way to line the items from `index` on up with the rows, in the order that breaks a tie.
+fn line_ups(items: [Value], rulings: [List<Ruling>], index: Size) -> List<List<Ruling>> {
+  (has_item, has_row) = (index < items.size, not rulings.is_empty())
+  if not has_item and not has_row { return [[]] }
+
+  var ways = List<List<Ruling>>()
+  if has_item and has_row {
+    ways.append(line_ups(items, rulings[1..], index + 1).map(rest => [rulings[0][index]] + rest))
+  }
+
+  if has_item {
+    extra = under(:index(index), stray(items[index]))
+    ways.append(line_ups(items, rulings, index + 1).map(rest => [extra] + rest))
+  }
+
+  if has_row {
+    place = if has_item { "before index {index}" } else { "at the end" }
+    missing = fact(false, "have an element that matches it {place}", "none")
+    ways.append(line_ups(items, rulings[1..], index).map(rest => [missing] + rest))
+  }
+
+  ways
+}
+
+// A choice by the number of failures is only exact if all those that were counted are.
+fn chosen_among(rulings: [List<Ruling>], chosen: Ruling) -> Ruling {
+  Ruling { ..chosen, is_exact: rulings.all(row => all(row).is_exact) }
+}
+
+fn judge_with_gaps(items: [Value], patterns: [Pattern]) -> Ruling {
+  var taken = List<Ruling>(), next = 0
+  for pattern in patterns {
+    rulings = judge_elements(items, pattern)
+    gap = rulings[next..].find_where(ruling => ruling.is_true) else {
+      place = if next > 0 { " after index {next - 1}" } else { "" }
+      return fact(false, "have an element that matches it{place}", "none")
+    }
+
+    taken.push(rulings[next + gap])
+    next += gap + 1
+  }
+
+  all(taken)
+}
+
+fn judge_run(items: [Value], patterns: [Pattern]) -> Ruling {
+  rulings = patterns.map(pattern => judge_elements(items, pattern))
+  var runs = List<List<Ruling>>()
+  for start in 0..=items.size - patterns.size {
+    runs.push(List.filled_by(patterns.size, row => rulings[row][start + row]))
+  }
+
+  if not runs.any(run => any(run).is_true) {
+    return fact(false, "have a run that matches [{patterns.map(_ => "it").join(", ")}]", "none")
+  }
+
+  runs.sort_by(
+    run => (
+      run.count(pair => not pair.is_true),
+      if all(run).is_true { 0 } else { all(run).reasons.size },
+    )
+  )
+  chosen_among(rulings, all(runs[0]))
+}
 
 // Every way to give some of the rows a column of their own that's true.
 fn pairings(rulings: [List<Ruling>]) -> List<List<Int?>> {

@@ -1,8 +1,9 @@
 // Generated data, and patterns that nest the real matchers in one another to check it.
 import matchers {
   Outcome, absent, all_of, any_of, at_least, contains, element, ends_with, entry, equals,
-  every_element, every_entry, field, has_size, in_any_order, in_case, in_order, includes, negate,
-  none_of, present, some_element, some_entry, starts_with,
+  every_element, every_entry, field, has_size, in_any_order, in_case, in_order, includes,
+  includes_in_order, includes_run, lined_up, negate, none_of, present, some_element, some_entry,
+  starts_with,
 }
 import random { Rng }
 
@@ -43,6 +44,9 @@ pub type ListPattern =
   | in_order(List<Pattern>)
   | in_any_order(List<Pattern>)
   | includes(List<Pattern>)
+  | lined_up(List<Pattern>)
+  | includes_in_order(List<Pattern>)
+  | includes_run(List<Pattern>)
 
 // Tells values apart well enough to notice if the wrong one is shown.
 pub fn sketch(value: Value) -> Text {
@@ -99,6 +103,9 @@ fn run_list(items: [Value], pattern: ListPattern) -> Outcome {
     :in_order(patterns) => in_order(items, patterns, run, sketch, _ => "it")
     :in_any_order(patterns) => in_any_order(items, patterns, run, sketch, _ => "it")
     :includes(patterns) => includes(items, patterns, run, _ => "it")
+    :lined_up(patterns) => lined_up(items, patterns, run, sketch, _ => "it")
+    :includes_in_order(patterns) => includes_in_order(items, patterns, run, _ => "it")
+    :includes_run(patterns) => includes_run(items, patterns, run, _ => "it")
   }
 }
 
@@ -236,13 +243,16 @@ fn shaped_pattern(edit rng: Rng, value: Value, depth: Int) -> Pattern {
 }
 
 fn list_pattern(edit rng: Rng, items: [Value], depth: Int) -> ListPattern {
-  match rng.below(8) {
+  match rng.below(11) {
     0 => :size(rng.below(4))
     1 => :element(rng.below(3), pattern_for_one(edit rng, items, depth))
     2 => :every_element(pattern_for_one(edit rng, items, depth))
     3 => :some_element(pattern_for_one(edit rng, items, depth))
     4 => :in_order(patterns_for_most(edit rng, items, depth))
     5 => :includes(patterns_for_most(edit rng, rng.sample(items, items.size), depth))
+    6 => :lined_up(patterns_for_most(edit rng, items.filter(_ => rng.chance(0.8)), depth))
+    7 => :includes_in_order(patterns_for_most(edit rng, items.filter(_ => rng.chance(0.7)), depth))
+    8 => :includes_run(patterns_for_most(edit rng, items.last_items(1 + rng.below(2)), depth))
     else => :in_any_order(patterns_for_most(edit rng, rng.sample(items, items.size), depth))
   }
 }

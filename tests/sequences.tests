@@ -1,6 +1,6 @@
 import matchers {
-  Outcome, all_of, at, at_least, between, check, equals, in_any_order, in_order, includes, negate,
-  starts_with,
+  Outcome, all_of, at, at_least, between, check, equals, in_any_order, in_order, includes,
+  includes_in_order, includes_run, lined_up, negate, starts_with,
 }
 
 test "in order, each wrong, extra or missing element is named" {
@@ -297,4 +297,26 @@ test "folders are compared in good time by a function that keeps only the inner 
   folder = folders_with_siblings(sibling_count, "end")
   other = folders_with_siblings(sibling_count, innermost)
   expect equals_folder(folder, other, allows_others).passed == (innermost == "end")
+}
+
+type Shifted = lined_up | with_gaps | as_a_run
+
+fn equals_shifted(folder: Folder, other: Folder, how: Shifted) -> Outcome {
+  equals(folder, other, (a, b) => match_children(a, b, how).passed and a.name == b.name, name_of)
+}
+
+fn match_children(a: Folder, b: Folder, how: Shifted) -> Outcome {
+  (actual, expected) = (a.children[..], b.children[..])
+  match how {
+    :lined_up => lined_up(actual, expected, (x, y) => equals_shifted(x, y, how), name_of, name_of)
+    :with_gaps => includes_in_order(actual, expected, (x, y) => equals_shifted(x, y, how), name_of)
+    :as_a_run => includes_run(actual, expected, (x, y) => equals_shifted(x, y, how), name_of)
+  }
+}
+
+test "so they are when lined up, with gaps or as a run" {
+  (sibling_count, how, innermost) = (each(4, 99), each(Shifted.all), each("end", "other"))
+  folder = folders_with_siblings(sibling_count, "end")
+  other = folders_with_siblings(sibling_count, innermost)
+  expect equals_shifted(folder, other, how).passed == (innermost == "end")
 }
