@@ -18,13 +18,14 @@ pub fn lined_up<T, E>(
   var parts = match_in_place(actual, expected, matcher, show, show_expected)
   if parts.any(part => not part.passed)
       and shortest_repair(actual, expected, matcher, parts[1..]) is some(repair) {
-    parts = explain_repair(actual, expected, repair, show, show_expected)
+    parts = explain_repair(actual, expected, parts[1..], repair, show, show_expected)
   }
 
   all_in_order(parts, expected, show_expected)
 }
 
-// `failed_pairs` has the outcome of each pair that was compared and failed, by its index and row.
+// `failed_pairs` has the outcome of each shifted pair that was compared and failed, by index and
+// row.
 data Repair { differences: List<Difference>, failed_pairs: Map<(Size, Size), Outcome> }
 
 // Returns none if there are too many differences. `in_place` has each element's outcome against the
@@ -38,17 +39,12 @@ fn shortest_repair<T, E>(
   var search = Search.new(actual.size, expected.size, difference_limit)
   var failed_pairs = Map<(Size, Size), Outcome>()
   while search.next_pair() is some((index, row)) {
-    if index == row and in_place[index].passed {
-      search.answer(0)
+    if index == row {
+      search.answer(failure_count(in_place[index]))
       continue
     }
 
-    outcome = if index == row {
-      in_place[index]
-    } else {
-      at(:index(index), matcher(actual[index], expected[row]))
-    }
-
+    outcome = matcher(actual[index], expected[row])
     search.answer(failure_count(outcome))
     if not outcome.passed { failed_pairs[(index, row)] = outcome }
   }
@@ -60,6 +56,7 @@ fn shortest_repair<T, E>(
 fn explain_repair<T, E>(
   actual: [T],
   expected: [E],
+  in_place: [Outcome],
   repair: Repair,
   show: fn(T) -> Text,
   show_expected: fn(E) -> Text,
@@ -67,7 +64,8 @@ fn explain_repair<T, E>(
   var parts: List<Outcome> = [has_size(actual, expected.size)]
   for Difference { kind, index, row } in repair.differences {
     parts.push(match kind {
-      :failed_pair => repair.failed_pairs[(index, row)]
+      :failed_pair if index == row => in_place[index]
+      :failed_pair => at(:index(index), repair.failed_pairs[(index, row)])
       :extra => at(:index(index), surplus(show(actual[index])))
       :missing => {
         place = if index < actual.size { "before index {index}" } else { "at the end" }
