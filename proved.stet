@@ -3,8 +3,8 @@
 import ./matchers {
   Expectation, Failure, Outcome, Step, absent, all_of, any_of, are_opposites, at_least, at_most,
   between, check, element, entry, equals, every_element, every_entry, field, greater_than, has_only,
-  in_any_order, in_case, in_order, includes, is_blamed, is_case, less_than, negate, none_of,
-  pointed_offset, present, satisfies, some_element, some_entry,
+  in_any_order, in_case, in_order, includes, includes_in_order, includes_run, is_blamed, is_case,
+  less_than, negate, none_of, pointed_offset, present, satisfies, some_element, some_entry,
 }
 
 pub proof fn negating_twice_changes_nothing(outcome: Outcome) {
@@ -302,6 +302,26 @@ pub fn includes_names_what_matched(actual: [Map<Int, Outcome>], expected: [Int])
   }
 
   includes(actual, expected, outcome_for)
+}
+
+// These two have the claims about their verdicts on themselves.
+pub fn gaps_name_what_matched(actual: [Map<Int, Outcome>], expected: [Int]) -> Outcome {
+  claim if result.passed and expected.size > 0 { names_only_matches(result, actual, expected) }
+  claim never panics
+
+  includes_in_order(actual, expected, outcome_for)
+}
+
+pub fn a_run_names_what_matched(actual: [Map<Int, Outcome>], expected: [Int]) -> Outcome {
+  claim if result.passed and expected.size > 0 { names_only_matches(result, actual, expected) }
+
+  includes_run(actual, expected, outcome_for)
+}
+
+spec fn names_only_matches(outcome: Outcome, actual: [Map<Int, Outcome>], expected: [Int]) -> Bool {
+  every failure: Failure {
+    if is_reason(outcome, failure) { is_in_a_match(actual, expected, failure) }
+  }
 }
 
 // The failure is a reason why some element met some expectation, under that element's index.

@@ -18,6 +18,10 @@ pub fn includes_in_order<T, E>(
   matcher: fn(T, E) -> Outcome,
   show_expected: fn(E) -> Text = shown,
 ) -> Outcome {
+  claim result.passed
+    == any chosen: List<Int> { is_rising_match(actual, expected, matcher, chosen) }
+
+  prove if expected.size == 0 { is_rising_match(actual, expected, matcher, []) }
   outcome = if expected.is_empty() {
     has_at_least(actual, 0)
   } else {
@@ -25,6 +29,20 @@ pub fn includes_in_order<T, E>(
   }
 
   outcome.described_as("include {listed(expected, show_expected)} in order")
+}
+
+// `chosen` has the index of an element that meets each expectation, and those indexes rise.
+pub spec fn is_rising_match<T, E>(
+  actual: [T],
+  expected: [E],
+  matcher: fn(T, E) -> Outcome,
+  chosen: [Int],
+) -> Bool {
+  chosen.size == expected.size
+    and (every row in 1..chosen.size { chosen[row - 1] < chosen[row] })
+    and every row, index in chosen {
+      0 <= index < actual.size and matcher(actual[index], expected[row]).passed
+    }
 }
 
 fn match_with_gaps<T, E>(
@@ -35,11 +53,29 @@ fn match_with_gaps<T, E>(
 ) -> Outcome {
   proved require expected.size > 0
 
+  claim result.passed
+    == any chosen: List<Int> { is_rising_match(actual, expected, matcher, chosen) }
+  claim if result.passed { has_one_for_each(result, actual, expected, matcher) }
+
   var matches = List<Outcome>(), last_taken: Size? = none
+  spec var taken = List<Int>()
   for index, element in actual {
+    invariant matches.size < expected.size and every part in matches { part.passed }
+    invariant is_rising_match(actual[..index], expected[..matches.size], matcher, taken)
+    invariant every row, part in matches {
+      is_under(part, taken[row], matcher(actual[taken[row]], expected[row]))
+    }
+
+    // No other choice of elements is ahead of this one.
+    invariant every other: List<Int> {
+      if is_rising_match(actual, expected, matcher, other) { other[matches.size] >= index }
+    }
+
     outcome = matcher(element, expected[matches.size])
     if not outcome.passed { continue }
     matches.push(at(:index(index), outcome))
+    spec taken = taken + [index]
+    prove if matches.size == expected.size { is_rising_match(actual, expected, matcher, taken) }
     if matches.size == expected.size { return all_of(matches) }
     last_taken = index
   }
@@ -59,6 +95,9 @@ pub fn includes_run<T, E>(
   matcher: fn(T, E) -> Outcome,
   show_expected: fn(E) -> Text = shown,
 ) -> Outcome {
+  claim result.passed == has_run(actual, expected, matcher)
+
+  prove if expected.size == 0 { is_run_at(actual, expected, matcher, 0) }
   wanted = listed(expected, show_expected)
   outcome = if expected.is_empty() {
     has_at_least(actual, 0)
@@ -68,6 +107,20 @@ pub fn includes_run<T, E>(
   }
 
   outcome.described_as("include {wanted} as a run")
+}
+
+pub spec fn has_run<T, E>(actual: [T], expected: [E], matcher: fn(T, E) -> Outcome) -> Bool {
+  any start in 0..=actual.size { is_run_at(actual, expected, matcher, start) }
+}
+
+pub spec fn is_run_at<T, E>(
+  actual: [T],
+  expected: [E],
+  matcher: fn(T, E) -> Outcome,
+  start: Int,
+) -> Bool {
+  0 <= start <= actual.size - expected.size
+    and every row in 0..expected.size { matcher(actual[start + row], expected[row]).passed }
 }
 
 // How the first `compared` expectations have fared against the elements from `start` on.
@@ -84,12 +137,19 @@ data Run {
 fn best_run<T, E>(actual: [T], expected: [E], matcher: fn(T, E) -> Outcome) -> Outcome? {
   proved require expected.size > 0
 
+  claim (result is some(outcome) and outcome.passed) == has_run(actual, expected, matcher)
+  claim if result is some(outcome) { has_one_for_each(outcome, actual, expected, matcher) }
+
   place_count = actual.size - expected.size + 1
   keeps_outcomes = place_count <= kept_pair_limit / expected.size
   var runs = List<Run>()
   for start in 0..place_count {
+    invariant every earlier in 0..start { not is_run_at(actual, expected, matcher, earlier) }
+    invariant every earlier in runs { earlier.is_of(actual, expected, matcher, keeps_outcomes) }
+
     var run = Run { start }
     run.advance(actual, expected, matcher)
+    prove (run.failed_pairs == 0) == is_run_at(actual, expected, matcher, start)
     if run.failed_pairs == 0 { return all_of(run.outcomes) }
     if not keeps_outcomes { run.outcomes = [] }
     runs.push(run)
@@ -98,6 +158,8 @@ fn best_run<T, E>(actual: [T], expected: [E], matcher: fn(T, E) -> Outcome) -> O
   // Each round takes every run past one more failed pair, so a near miss is found in a few rounds,
   // wherever it lies. Counts only grow, so a run that's finished and still leads is the nearest.
   loop {
+    invariant every run in runs { run.is_of(actual, expected, matcher, keeps_outcomes) }
+
     leader = try runs.find_min_by(run => (run.failed_pairs, run.failure_count))
     if runs[leader].compared == expected.size {
       if runs[leader].failed_pairs == expected.size { return none }
@@ -105,6 +167,8 @@ fn best_run<T, E>(actual: [T], expected: [E], matcher: fn(T, E) -> Outcome) -> O
     }
 
     for edit run in runs {
+      invariant every other in runs { other.is_of(actual, expected, matcher, keeps_outcomes) }
+
       run.advance(actual, expected, matcher)
       if not keeps_outcomes { run.outcomes = [] }
     }
@@ -113,13 +177,32 @@ fn best_run<T, E>(actual: [T], expected: [E], matcher: fn(T, E) -> Outcome) -> O
 
 // Compares pairs until one fails, or the run ends.
 fn Run.advance<T, E>(edit self, actual: [T], expected: [E], matcher: fn(T, E) -> Outcome) {
+  claim @start == old @start and old @compared <= @compared <= max(old @compared, expected.size)
+  claim if (old self).is_of(actual, expected, matcher, true) {
+    @is_of(actual, expected, matcher, true)
+  }
+
+  claim @failed_pairs >= old @failed_pairs
+  claim if @failed_pairs == old @failed_pairs {
+    @compared >= expected.size and every row in old @compared..@compared {
+      matcher(actual[@start + row], expected[row]).passed
+    }
+  } else {
+    not is_run_at(actual, expected, matcher, @start)
+  }
+
   while @compared < expected.size {
+    invariant @start == old @start and @failed_pairs == old @failed_pairs
+    invariant every row in old @compared..@compared {
+      matcher(actual[@start + row], expected[row]).passed
+    }
+
     index = @start + @compared
     outcome = matcher(actual[index], expected[@compared])
-    failures = failure_count(outcome)
+    (passed, failures) = (outcome.passed, failure_count(outcome))
     @outcomes.push(at(:index(index), outcome))
     @compared += 1
-    if failures > 0 {
+    if not passed {
       @failed_pairs += 1
       @failure_count += failures
       return
@@ -134,12 +217,54 @@ fn Run.into_outcome<T, E>(
   expected: [E],
   matcher: fn(T, E) -> Outcome,
 ) -> Outcome {
+  proved require @is_of(actual, expected, matcher, true) or @is_of(actual, expected, matcher, false)
+
+  claim result.passed == is_run_at(actual, expected, matcher, (old self).start)
+  claim if expected.size > 0 { has_one_for_each(result, actual, expected, matcher) }
+
   for row in @outcomes.size..expected.size {
     index = @start + row
     @outcomes.push(at(:index(index), matcher(actual[index], expected[row])))
   }
 
   all_of(take @outcomes)
+}
+
+// The run fits in the list, and has either the outcomes of all that it compared, or none.
+spec fn Run.is_of<T, E>(
+  self,
+  actual: [T],
+  expected: [E],
+  matcher: fn(T, E) -> Outcome,
+  keeps_outcomes: Bool,
+) -> Bool {
+  @start + expected.size <= actual.size
+    and @compared <= expected.size
+    and @outcomes.size == (if keeps_outcomes { @compared } else { 0 })
+    and every row, part in @outcomes {
+      is_under(part, @start + row, matcher(actual[@start + row], expected[row]))
+    }
+}
+
+// For each expectation, the outcome has that of one element against it, under the element's index.
+spec fn has_one_for_each<T, E>(
+  outcome: Outcome,
+  actual: [T],
+  expected: [E],
+  matcher: fn(T, E) -> Outcome,
+) -> Bool {
+  outcome.node is :group(:all_of, parts)
+    and parts.size == expected.size
+    and every row, part in parts {
+      part.node is :at(:index(index), inner)
+        and index < actual.size
+        and inner == matcher(actual[index], expected[row])
+    }
+}
+
+// `part` is `outcome`, under that index.
+pub spec fn is_under(part: Outcome, index: Int, outcome: Outcome) -> Bool {
+  part.node is :at(:index(own), inner) and own == index and inner == outcome
 }
 
 fn lacking(wanted: Str) -> Outcome {
