@@ -87,6 +87,8 @@ pub spec fn is_blamed(outcome: Outcome, path: [Step], expected: Expectation, fou
 
 // How many failed checks there are with nothing but failed nodes above them.
 pub spec fn blamed_count(outcome: Outcome) -> Int {
+  claim if outcome.passed { result == 0 } else { result > 0 }
+
   if outcome.passed { return 0 }
   match outcome.node {
     :check(_) => 1

@@ -5,7 +5,7 @@
 
 pub module
 
-import ./alignment { Difference, Search }
+import ./alignment { Difference, Grid, Search }
 import ./pairing { Pairing }
 
 part failures

@@ -4,7 +4,8 @@ import ./matchers {
   Expectation, Failure, Outcome, Step, absent, all_of, any_of, are_opposites, at_least, at_most,
   between, check, element, entry, equals, every_element, every_entry, field, greater_than, has_only,
   in_any_order, in_case, in_order, includes, includes_in_order, includes_run, is_blamed, is_case,
-  less_than, negate, none_of, pointed_offset, present, satisfies, some_element, some_entry,
+  less_than, lined_up, negate, none_of, pointed_offset, present, satisfies, some_element,
+  some_entry,
 }
 
 pub proof fn negating_twice_changes_nothing(outcome: Outcome) {
@@ -282,6 +283,11 @@ pub fn in_order_adds_the_index(actual: [Map<Int, Outcome>], expected: [Int]) -> 
   claim never panics
 
   in_order(actual, expected, outcome_for, _ => "shown")
+}
+
+// `lined_up` has its claims on itself.
+pub fn lined_up_by_table(actual: [Map<Int, Outcome>], expected: [Int]) -> Outcome {
+  lined_up(actual, expected, outcome_for, _ => "shown")
 }
 
 // The reasons at `index` are those of `part` if it agrees with the verdict, and otherwise none.
