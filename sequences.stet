@@ -95,6 +95,9 @@ pub fn includes<T, E>(
   show_expected: fn(E) -> Text = shown,
 ) -> Outcome {
   claim result.passed == (actual.size >= expected.size and can_pair(actual, expected, matcher))
+  claim if result.passed and expected.size > 0 {
+    result.node is :described(_, inner) and has_one_for_each(inner, actual, expected, matcher)
+  }
 
   comparisons = compare_all(actual, expected, matcher, names_failures: false)
   (_, matches) = pair_up(actual, expected, matcher, comparisons, show_expected)
