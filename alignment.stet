@@ -132,10 +132,6 @@ pub fn Search.next_pair(edit self) -> (Size, Size)? {
   claim if result is some((index, row)) { @is_asking(index, row) } else { @is_over() }
 
   while @ways.peek() is some(way) {
-    invariant every grid: Grid {
-      if (old self).is_sound(grid) { @is_sound(grid) }
-    }
-
     (index, row) = (way.index, way.row)
     if index == @size and row == @expected_size { break }
     if @is_overtaken(way) {
@@ -258,12 +254,6 @@ fn Search.add_match(edit self, take way: Way) {
     }
   }
 
-  prove every grid: Grid {
-    if grid.has_way(way) and grid.passes(way.index, way.row) {
-      grid.reaches(way.differences, way.index + 1, way.row + 1)
-    }
-  }
-
   @add(way.index + 1, way.row + 1, way.failure_count, take way.differences)
 }
 
@@ -285,13 +275,7 @@ fn Search.add_difference(edit self, way: Way, kind: Kind, failure_count: Int) {
   index = if kind is :missing { way.index } else { way.index + 1 }
   row = if kind is :extra { way.row } else { way.row + 1 }
   difference = Difference { kind, index: way.index, row: way.row }
-  differences = way.differences + [difference]
-  prove differences[..differences.size - 1] == way.differences
-  prove every grid: Grid {
-    if grid.has_way(way) and grid.has(difference) { grid.reaches(differences, index, row) }
-  }
-
-  @add(index, row, way.failure_count + failure_count, differences)
+  @add(index, row, way.failure_count + failure_count, way.differences + [difference])
 }
 
 fn Search.add(

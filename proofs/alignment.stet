@@ -213,8 +213,6 @@ proof fn lead_is_kept(
   if grid.shortfall(index, row) <= grid.shortfall(leader.index, leader.row)
       and index + row >= leader.index + leader.row {
     best_step_leads(grid, after, index, row, way.differences.size)
-  } else {
-    prove grid.leads(after, leader.index, leader.row, leader.differences.size)
   }
 }
 
@@ -259,6 +257,7 @@ proof fn repair_bounds_distance(grid: Grid, differences: [Difference], index: In
       row,
     )
   } else {
+    // With no differences, every pair so far passes.
     passes_are_free(grid, 0, 0, index, row)
   }
 }
@@ -272,7 +271,6 @@ proof fn passes_are_free(grid: Grid, index: Int, row: Int, end_index: Int, end_r
   claim grid.distance(index, row) <= grid.distance(end_index, end_row)
 
   if index < end_index {
-    prove grid.passes(index, row)
     passes_are_free(grid, index + 1, row + 1, end_index, end_row)
   }
 }
