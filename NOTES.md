@@ -16,7 +16,7 @@ None.
 10. A match with gaps (`includes_in_order`), or a run (`includes_run`), is found whenever one exists, and never otherwise.
 
 ## Other rules that a user would notice
-- Every check runs, even once the verdict is settled, so that all the failures are reported.
+- Every check runs, even once the verdict is settled, so that all the failures are reported. But `includes_in_order` and `includes_run` stop at the first match.
 - `all_of([])` and `every_element` of an empty list pass. `any_of([])` and `some_element` of an empty list fail. Each is a single check of the value or the list itself, which its denial names, as in "expected not to have only matching elements, found no elements". So with no parts, the two sides of De Morgan's laws have the same verdict in different words.
 - `and` and `or` merge groups of their own kind, so `a.or(b.or(c))` lists three alternatives. A group of 1,000 parts or more on the right stays a part of its own.
 - If `present`, `entry` or `element` asks nothing of the value, by `all_of([])` or `none_of([])`, its denial says "expected not to be present, found a value", without showing it. `in_case` names the case.
@@ -32,5 +32,6 @@ None.
 - When `in_any_order` fails, an element that's left over is explained against the leftover expectation that gives the fewest failures. The closest elements choose first, a tie goes to the earlier one, and any that remain are reported as ones that should be absent.
 - `lined_up` reports a failed pair under the element's index, an extra element as one that should be absent, and a missing one at the list's path, "before index 1" or "at the end". A line about the sizes comes first if they differ, and isn't a difference. The rest follow in the lists' order.
 - Of the ways to line up that have the fewest differences, `lined_up` takes the one with the fewest failures. If some still tie, then where they first part, a pair beats an extra element, which beats a missing one.
+- Within its limit, the `node` tree of a failed `lined_up` has the check of the sizes and the differences, and leaves out the pairs that passed.
 - In `includes_in_order`, each expectation takes the earliest element that meets it after the last one taken. The first to go without is the only failure. A denial names the elements taken.
 - A failed `includes_run` gives only the failures of the nearest run. Of the places where the whole run fits, that has the fewest failed pairs, then the fewest failures, then the lowest index. If there's no such place, or none has a pair that passes, the one failure is at the list's path. A denial names the earliest run.

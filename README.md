@@ -41,11 +41,31 @@ demo/main.stet is a larger example, with variants and alternatives.
 | Variants | `in_case(variant, "name", get, matcher)`, `is_case(variant, "name", get)`, where `get` returns none for any other case |
 | Optionals | `present(optional, matcher)`, `absent(optional)` |
 | Lists | `has_size(list, n)`, `is_empty(list)`, `every_element(list, matcher)`, `some_element`, `element(list, index, matcher)` |
-| A list against expectations | `in_order(list, expected, equals)`, `in_any_order`, and `includes`, which allows other elements. Any matcher of two arguments can replace `equals` |
+| A list against expectations | `in_order(list, expected, equals)`, `lined_up`, `in_any_order`, `includes`, `includes_in_order`, `includes_run`. Any matcher of two arguments can replace `equals` |
 | Maps | `entry(map, key, matcher)`, `every_entry(map, matcher)`, `some_entry` |
 | Your own | `satisfies(x, "be even", test)`, `check(is_true, phrase, found)`, `at(step, outcome)`, `outcome.described_as("be an address")` |
 
 A matcher that compares or displays values also takes functions to do so, as in `equals(a, b, is_same_version, show_version)` or `at_least(a, b, compare_versions, show_version)`. Leave them out for a type that has `==` or `<` and can be interpolated.
+
+## Which list matcher to use
+| When | Use | A failure names |
+|-|-|-|
+| Each index has its own meaning, as with a row's columns | `in_order` | Each index that's wrong |
+| The whole list should match in order, but elements may get dropped or added, as with a parser's tokens | `lined_up` | The fewest wrong, extra and missing elements |
+| The whole list should match, in any order | `in_any_order` | What can't be paired |
+| Some elements should be there, in any order | `includes` | Each expectation that goes without |
+| Some should be there in order, with gaps allowed, as with "open", "write" and "close" in a log | `includes_in_order` | The first expectation that goes without |
+| Some should come together, in order, anywhere in the list | `includes_run` | What's wrong in the nearest run |
+
+After the matcher, the first three take `show` for an element, and all take `show_expected`.
+
+`lined_up` has the verdict, heading, description and denial of `in_order`. For `[1, 3, 4, 9, 5]` it reports:
+```text
+expected to match [1, 2, 3, 4, 5] in order:
+  expected to have an element that matches 2 before index 1, found none
+  [3]: expected to be absent, found 9
+```
+A pair that fails, an extra element and a missing one are each one difference. **The limit is 100 differences.** If every way to line the lists up has more, `lined_up` gives the failures of `in_order`.
 
 ## Reading an outcome
 | Call | Gives |
@@ -67,6 +87,11 @@ If neither list has more than 100 elements, `in_any_order` and `includes` compar
 
 With a longer list, only the four largest outcomes are kept for each expectation, and other pairs may be compared again. Each level of such lists can then triple the time, above all if the matcher reduces the inner outcome to one check, as `check(inner.passed, …)` does. So there, return the inner outcome, with `described_as` if you want other words.
 
+`lined_up` and `includes_in_order` never compare a pair twice, and nor does `includes_run` if neither list has more than 100 elements, so they nest too. On a longer list, a failed `includes_run` may compare its nearest run again, so the matcher should give the same answer each time.
+- `lined_up` compares each element once if the list passes. With few differences it takes about twice that, and a million numbers take 0.4 s. If the elements are nearly all alike, each difference can add a comparison for each of them, so 100 ones among 100,000 zeros take up to 1.6 s. It holds the outcomes of the failed pairs that it tried, some 5,000 if everything differs. A failure is copied at each level of nesting, which takes seconds at a depth of 5,000.
+- `includes_in_order` compares each element at most once.
+- `includes_run` tries each place only as far as it has to, so a run of 500,000 with 5 wrong is found among a million numbers in 0.7 s. If no place comes near, or all do, it compares the whole run at every place. That's 1 s for a run of 100 among 100,000.
+
 ## What's proved
 The proofs assume the claims of Stet's own library, and all but the last are about calls that return. A generic matcher is proved for the types that proved.stet gives it, with a matcher inside it that may return any outcome, unless a line below says otherwise.
 
@@ -75,10 +100,12 @@ The proofs assume the claims of Stet's own library, and all but the last are abo
 - **Denials.** The failures of `negate(outcome)` are exactly the checks that made `outcome` pass, each with its path, what it found and the opposite expectation.
 - **Paths.** `field`, `in_case`, `present`, `element`, `entry`, `every_element`, `some_element`, `every_entry`, `some_entry` and `in_order` give the right verdict. Denied or not, they pass on the reasons of just the parts that are responsible, under the right field, case, index or key. What `in_order` says of sizes, and of an extra or a missing element, is only tested.
 - **Any order.** `in_any_order` passes exactly when the elements can be paired one to one with the expectations, and `includes` exactly when each expectation can have an element of its own. This is for lists of Int, with a matcher that may accept any set of pairs. If `includes` has expectations, each reason for its denial is a check that passed in an element that met one of them, under that element's index, whatever outcomes the matcher returns. The rest is only tested: that such a denial names exactly the paired elements, the other paths of these two matchers, that a failed pairing leaves as little over as it can, and the choice of the nearest expectation.
+- **Lined up.** `lined_up` gives the verdict of `in_order`, and the very same outcome if it passes or every repair takes over 100 changes. Otherwise, after the check of the sizes, its outcome has one part for each change of a shortest repair, in the lists' order. Removing the extra elements, supplying the missing ones and correcting the failed pairs makes the list match, and no fewer such changes would. A failed pair's part is its own outcome, and both that and an extra element are under the element's index. Which of several shortest repairs is chosen is only tested, and so are the words that say which expectation is missing, and where.
+- **Gaps and runs.** `includes_in_order` passes exactly when each expectation can have an element that meets it, at rising indexes, and `includes_run` exactly when some consecutive elements meet them, one each, in order. If there are expectations, each reason for a denial is a check that passed in an element that met one of them, under that element's index. That those are the earliest elements, which expectation goes without, and the choice of the nearest run are only tested.
 - **Values.** `is_case`, `absent`, `has_size` and `is_empty` give the right verdict, and on Ints so do `equals`, `satisfies`, `between` and the four bounds.
 - **Text.** `equals_text`, `starts_with`, `ends_with`, `contains` and `has_only` give the right verdict, and a failure that points into the text has its offset's line and column. A failed `has_only` points to the first character that isn't allowed. A denied `contains` points to the first occurrence, and a denied `starts_with` or `ends_with` to where the match begins. A failed `equals_text` or `starts_with` points to the end of the shorter text, or at most 3 bytes before the first byte that differs. Exactly which character those two, `ends_with` and `is_blank` blame is only tested.
 - **No forged lines.** The number of lines in a report follows from the tree's shape, whatever text is in it. Apart from its line breaks, it has no ASCII control character, and nor does a description or a printed failure. Escaping the rest of Unicode's is only tested.
 - **Unseen characters.** None of the hard-to-see characters that are listed above is ever raw in a report, a description or a printed failure. That an escape takes its place, how that's spelled, and that other characters print as they are, is only tested.
-- **No panics.** The text matchers, `in_order` and `includes` don't panic. Nor do `in_any_order`, `negate`, `failures()`, `report()` and `description()`, unless a tree is too deep for the stack, or `in_any_order` counts 2^63 failures. `in_any_order` and `includes` are proved for the same Int lists as above. This leaves out your own functions, and running out of memory.
+- **No panics.** The text matchers, `in_order`, `includes` and `includes_in_order` don't panic. Nor do `in_any_order`, `negate`, `failures()`, `report()` and `description()`, unless a tree is too deep for the stack, or `in_any_order` counts 2^63 failures. `in_any_order` and `includes` are proved for the same Int lists as above. This leaves out your own functions, and running out of memory.
 
-The rest is only tested: the verdicts of `close_to`, `is_blank` and comparisons of other types, the words of every check, report and description, how long anything takes, and that the other matchers don't panic. tests/nested.tests nests the real matchers in one another on generated data, denied and not. It follows each failure's path through the data, and compares the whole list of failures with a plain model's, unless a list could be paired in several ways.
+The rest is only tested: the verdicts of `close_to`, `is_blank` and comparisons of other types, the words of every check, report and description, how long anything takes, how often a pair is compared, and that the other matchers don't panic. tests/nested.tests nests the real matchers in one another on generated data, denied and not. It follows each failure's path through the data, and compares the whole list of failures with a plain model's, unless a list could be paired in several ways.
