@@ -88,7 +88,7 @@ If neither list has more than 100 elements, `in_any_order` and `includes` compar
 With a longer list, only the four largest outcomes are kept for each expectation, and other pairs may be compared again. Each level of such lists can then triple the time, above all if the matcher reduces the inner outcome to one check, as `check(inner.passed, …)` does. So there, return the inner outcome, with `described_as` if you want other words.
 
 `lined_up` and `includes_in_order` never compare a pair twice, and nor does `includes_run` if neither list has more than 100 elements, so they nest too. On a longer list, a failed `includes_run` may compare its nearest run again, so the matcher should give the same answer each time.
-- `lined_up` compares each element once if the list passes. With few differences it takes about twice that, and a million numbers take 0.4 s. If the elements are nearly all alike, each difference can add a comparison for each of them, so 100 ones among 100,000 zeros take up to 1.6 s. It holds the outcomes of the failed pairs that it tried, some 5,000 if everything differs. A failure is copied at each level of nesting, which takes seconds at a depth of 5,000.
+- `lined_up` compares each element once if the list passes. With few differences it takes about twice that, and a million numbers take 0.4 s. If the elements are nearly all alike, each difference can add a comparison for each of them, so 100 ones among 100,000 zeros can take nearly 2 s. It holds the outcomes of the failed pairs that it tried, some 5,000 if everything differs. A failure is copied at each level of nesting, which takes seconds at a depth of 5,000.
 - `includes_in_order` compares each element at most once.
 - `includes_run` tries each place only as far as it has to, so a run of 500,000 with 5 wrong is found among a million numbers in 0.7 s. If no place comes near, or all do, it compares the whole run at every place. That's 1 s for a run of 100 among 100,000.
 

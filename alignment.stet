@@ -157,14 +157,12 @@ pub fn Search.answer(edit self, failure_count: Int) {
 
 // Once the search is over, returns the best way's differences, or none if every way has too many.
 pub fn Search.differences(self) -> [Difference]? {
-  proved require @is_over()
-
   claim every grid: Grid {
-    if @is_sound(grid) { grid.is_best_within(@limit, result) }
+    if @is_sound(grid) and @is_over() { grid.is_best_within(@limit, result) }
   }
 
   prove every grid: Grid {
-    if @is_sound(grid) { @has_ended_well(grid) }
+    if @is_sound(grid) and @is_over() { @has_ended_well(grid) }
   } by {
     ends_well(self, grid)
   }

@@ -68,20 +68,22 @@ fn shortest_repair<T, E>(
 ) -> Repair? {
   spec grid = grid_of(actual, expected, matcher)
 
-  proved require are_in_place(in_place, actual, expected, matcher)
+  // This isn't a `proved require`, which importers would have to prove for their own matchers.
+  spec is_consistent = are_in_place(in_place, actual, expected, matcher)
 
-  claim if result is some(repair) {
-    grid.is_shortest_repair(repair.differences)
-      and repair.differences.size <= difference_limit
-      and are_outcomes_of(repair.failed_pairs, actual, expected, matcher)
-  } else {
-    grid.needs_at_least(difference_limit + 1)
-  }
+  claim not is_consistent
+    or if result is some(repair) {
+      grid.is_shortest_repair(repair.differences)
+        and repair.differences.size <= difference_limit
+        and are_outcomes_of(repair.failed_pairs, actual, expected, matcher)
+    } else {
+      grid.needs_at_least(difference_limit + 1)
+    }
 
   var search = Search.new(actual.size, expected.size, difference_limit)
   var failed_pairs = Map<(Size, Size), Outcome>()
   while search.next_pair() is some((index, row)) {
-    invariant search.is_sound(grid) and search.limit == difference_limit
+    invariant search.limit == difference_limit and if is_consistent { search.is_sound(grid) }
     invariant are_outcomes_of(failed_pairs, actual, expected, matcher)
 
     prove grid.passes(index, row) == matcher(actual[index], expected[row]).passed

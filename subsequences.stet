@@ -51,7 +51,7 @@ fn match_with_gaps<T, E>(
   matcher: fn(T, E) -> Outcome,
   show_expected: fn(E) -> Text,
 ) -> Outcome {
-  proved require expected.size > 0
+  require expected.size > 0
 
   claim result.passed
     == any chosen: List<Int> { is_rising_match(actual, expected, matcher, chosen) }
@@ -135,7 +135,7 @@ data Run {
 // The outcome of the earliest run that matches, or else of the nearest. It's none if no run has a
 // pair that passes.
 fn best_run<T, E>(actual: [T], expected: [E], matcher: fn(T, E) -> Outcome) -> Outcome? {
-  proved require expected.size > 0
+  require expected.size > 0
 
   claim (result is some(outcome) and outcome.passed) == has_run(actual, expected, matcher)
   claim if result is some(outcome) { has_one_for_each(outcome, actual, expected, matcher) }
@@ -217,10 +217,11 @@ fn Run.into_outcome<T, E>(
   expected: [E],
   matcher: fn(T, E) -> Outcome,
 ) -> Outcome {
-  proved require @is_of(actual, expected, matcher, true) or @is_of(actual, expected, matcher, false)
-
-  claim result.passed == is_run_at(actual, expected, matcher, (old self).start)
-  claim if expected.size > 0 { has_one_for_each(result, actual, expected, matcher) }
+  claim if expected.size > 0
+      and (old self).is_of(actual, expected, matcher, (old self).outcomes.size > 0) {
+    result.passed == is_run_at(actual, expected, matcher, (old self).start)
+      and has_one_for_each(result, actual, expected, matcher)
+  }
 
   for row in @outcomes.size..expected.size {
     index = @start + row
