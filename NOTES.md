@@ -1,7 +1,7 @@
 # Notes
 
 ## Open questions about the spec
-None.
+- What should `has_matching` say when there's no element to look at? That happens if too few match though none fails, as in an empty list, and if it passes with no matches and is denied. The owner asked for only elements under its heading, but rule 2 needs a reason, so it names the list and the number that matched.
 
 ## Rules that must always hold
 1. A check passes exactly when Boolean logic says so. Negating twice changes nothing, denying that all checks pass is the same as saying that some check fails, and the order of alternatives never changes the verdict.
@@ -14,6 +14,8 @@ None.
 8. Every reason for a denied `includes` that has expectations lies in an element that matched. The same goes for `includes_in_order` and `includes_run`.
 9. A report of `lined_up`, within its limit of 100 differences, is a shortest repair. Removing the extra elements, supplying the missing ones and correcting the failed pairs makes the list match, and no fewer such changes would.
 10. A match with gaps (`includes_in_order`), or a run (`includes_run`), is found whenever one exists, and never otherwise.
+11. `has_matching` passes exactly when the number of matching elements is within its two counts, whatever their order.
+12. When too few elements match, `has_matching` blames none that matches. When too many do, it blames no other element.
 
 ## Other rules that a user would notice
 - Every check runs, even once the verdict is settled, so that all the failures are reported. But `includes_in_order` and `includes_run` stop at the first match.
@@ -35,3 +37,7 @@ None.
 - Within its limit, the `node` tree of a failed `lined_up` has the check of the sizes and the differences, and leaves out the pairs that passed.
 - In `includes_in_order`, each expectation takes the earliest element that meets it after the last one taken. The first to go without is the only failure. A denial names the elements taken.
 - A failed `includes_run` gives only the failures of the nearest run. Of the places where the whole run fits, that has the fewest failed pairs, then the fewest failures, then the lowest index. If there's no such place, or none has a pair that passes, the one failure is at the list's path. A denial names the earliest run.
+- `has_matching` checks each element once. If too few match, it gives the failures of the others. If too many do, or it passes and is denied, it names what matched in every one that does. Each is under its index, in the list's order, and they aren't listed as alternatives.
+- If that leaves no element to name, the one failure is at the list's path, as in "expected to have exactly 2 matching elements, found 1 matching element".
+- If the least count of `has_matching` is above its greatest, it always fails, and "too few" comes before "too many". A negative count is the caller's mistake, and panics.
+- The `node` tree of `has_matching` has only the elements that it or its denial would name.
