@@ -40,7 +40,7 @@ demo/main.stet is a larger example, with variants and alternatives.
 | Records | `field(record, "name", get, matcher)` |
 | Variants | `in_case(variant, "name", get, matcher)`, `is_case(variant, "name", get)`, where `get` returns none for any other case |
 | Optionals | `present(optional, matcher)`, `absent(optional)` |
-| Lists | `has_size(list, n)`, `is_empty(list)`, `every_element(list, matcher)`, `some_element`, `element(list, index, matcher)` |
+| Lists | `has_size(list, n)`, `is_empty(list)`, `every_element(list, matcher)`, `some_element`, `has_matching(list, least, most, matcher)`, `element(list, index, matcher)` |
 | A list against expectations | `in_order(list, expected, equals)`, `lined_up`, `in_any_order`, `includes`, `includes_in_order`, `includes_run`. Any matcher of two arguments can replace `equals` |
 | Maps | `entry(map, key, matcher)`, `every_entry(map, matcher)`, `some_entry` |
 | Your own | `satisfies(x, "be even", test)`, `check(is_true, phrase, found)`, `at(step, outcome)`, `outcome.described_as("be an address")` |
@@ -66,6 +66,15 @@ expected to match [1, 2, 3, 4, 5] in order:
   [3]: expected to be absent, found 9
 ```
 A pair that fails, an extra element and a missing one are each one difference. **The limit is 100 differences.** If every way to line the lists up has more, `lined_up` gives the failures of `in_order`.
+
+## Counting the elements that match
+`has_matching` passes if the number of elements that match is from `least` to `most`, both included. Neither may be negative. Under the field `addresses`, `has_matching(addresses, 1, 1, is_home)` might report:
+```text
+addresses: expected to have exactly 1 matching element:
+  addresses[0].kind: expected not to equal "home", found "home"
+  addresses[2].kind: expected not to equal "home", found "home"
+```
+If too few match, it gives the failures of the others. If too many do, or it passes and is denied, it names what matched in each one that does. If that leaves no element to name, as with an empty list, it names the list and says how many matched.
 
 ## Reading an outcome
 | Call | Gives |

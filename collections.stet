@@ -24,6 +24,18 @@ pub fn some_element<T>(actual: [T], matcher: fn(T) -> Outcome) -> Outcome {
   group(:some_element, match_each(actual, matcher))
 }
 
+// Passes if the number of elements that match is from `least` to `most`, both included. Each
+// element is checked once.
+//
+// If too few match, it gives the failures of the others. If too many do, or it's negated, it names
+// what matched in each one that does. If that leaves no element to name, it names the list.
+pub fn has_matching<T>(actual: [T], least: Int, most: Int, matcher: fn(T) -> Outcome) -> Outcome {
+  require least >= 0, most >= 0
+
+  phrase = count_phrase(least, most)
+  counted(match_each(actual, matcher), least, most, phrase).described_as(phrase)
+}
+
 // Passes if there's an element at `index`, and it matches.
 pub fn element<T>(actual: [T], index: Size, matcher: fn(T) -> Outcome) -> Outcome {
   at(:index(index), present(actual.get(index), matcher))
@@ -61,4 +73,25 @@ fn match_each<T>(actual: [T], matcher: fn(T) -> Outcome) -> List<Outcome> {
   List.filled_by(actual.size, index => at(:index(index), matcher(actual[index])))
 }
 
+// Keeps just the elements that explain the verdict on how many of them passed.
+fn counted(take elements: List<Outcome>, least: Int, most: Int, phrase: Str) -> Outcome {
+  count = elements.count(element => element.passed)
+  has_enough = count >= least
+  elements.retain(element => element.passed == has_enough)
+  if elements.is_empty() {
+    return check(least <= count <= most, phrase, matching_count(count))
+  }
+
+  if not has_enough { return all_of(elements) }
+
+  // Denying `any_of` gives `none_of`, where denying `all_of` would list them as alternatives.
+  if count > most { none_of(elements) } else { any_of(elements) }
+}
+
+fn count_phrase(least: Int, most: Int) -> Text {
+  if least == most { return "have exactly {matching_count(least)}" }
+  "have between {least.with_commas()} and {most.with_commas()} matching elements"
+}
+
+fn matching_count(count: Int) -> Text { count.with_noun("matching element") }
 fn element_count(count: Int) -> Text { count.with_noun("element", "elements") }
