@@ -1,8 +1,8 @@
 // Runs large and deep inputs through optimized code, and prints how long each takes.
 import matchers {
   Outcome, all_of, at, at_least, at_most, check, contains, ends_with, equals, equals_text,
-  every_element, in_any_order, in_order, includes_in_order, includes_run, is_blank, lined_up,
-  negate, some_element,
+  every_element, has_matching, in_any_order, in_order, includes_in_order, includes_run, is_blank,
+  lined_up, negate, some_element,
 }
 
 fn timed(name: Str, is_right: fn() -> Bool) {
@@ -97,6 +97,38 @@ fn gaps_and_runs(size: Size) {
   })
 }
 
+fn counting(size: Size) {
+  numbers = List.filled_by(size, n => n)
+  timed("counted, one too many", () => {
+    has_matching(numbers, 1, 1, n => at_least(n, size - 2)).failures().size == 2
+  })
+
+  timed("counted, just right", () => {
+    has_matching(numbers, 1_000, 1_000, n => at_least(n, size - 1_000)).passed
+  })
+
+  timed("counted, all reported as too many", () => {
+    has_matching(numbers, 0, 1, n => at_least(n, 0)).report().lines().size == size + 1
+  })
+
+  timed("counted, all reported as failing", () => {
+    has_matching(numbers, 1, 1, n => at_least(n, size)).report().lines().size == size + 1
+  })
+}
+
+// Each count adds three levels to the tree.
+fn deep_counts(depth: Size) {
+  timed("deep counts", () => {
+    var held: List<Outcome> = [check(true, "be last", "a leaf")]
+    for _ in 0..depth {
+      outer = has_matching([0], 1, 1, index => held.remove(index))
+      held.push(outer)
+    }
+
+    negate(held.remove(0)).failures()[0].path.size == depth
+  })
+}
+
 fn deep_tree(depth: Size) {
   timed("deep tree", () => {
     var outcome = check(false, "be last", "a leaf")
@@ -116,5 +148,7 @@ fn main() {
   any_order(2_000)
   lining_up(1_000_000)
   gaps_and_runs(1_000_000)
+  counting(1_000_000)
+  deep_counts(16_667)
   deep_tree(10_000)
 }

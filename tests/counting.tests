@@ -1,4 +1,6 @@
-import matchers { Outcome, at, at_least, at_most, contains, equals, field, has_matching, negate }
+import matchers {
+  Outcome, Step, at, at_least, at_most, contains, equals, field, has_matching, negate,
+}
 import ./lists { lines }
 
 data Address { kind: Text }
@@ -142,4 +144,42 @@ test "each element is checked once, whatever the verdict" {
   })
 
   expect checked == two_large
+}
+
+fn blamed_steps(outcome: Outcome) -> List<Step> {
+  outcome.failures().flat_map(failure => failure.path)
+}
+
+test "in every short list, the count gives the verdict and only one kind of element is blamed" {
+  numbers = List.filled_by(each(0..=4), _ => each(1, 5))
+  (least, most) = (each(0..=5), each(0..=5))
+  var large = List<Step>(), small = List<Step>()
+  for index, n in numbers {
+    if n == 5 { large.push(:index(index)) } else { small.push(:index(index)) }
+  }
+
+  outcome = has_large(numbers, least, most)
+  expect outcome.passed == (least <= large.size <= most)
+  if large.size < least {
+    expect blamed_steps(outcome) == small
+  } else if large.size > most {
+    expect blamed_steps(outcome) == large
+  } else {
+    expect blamed_steps(negate(outcome)) == large
+  }
+}
+
+test "of a million numbers, just the two that match are named" {
+  numbers = List.filled_by(1_000_000, n => n)
+  expect lines(has_matching(numbers, 1, 1, n => at_least(n, 999_998))) == [
+    "[999998]: expected not to be at least 999998, found 999998",
+    "[999999]: expected not to be at least 999998, found 999999",
+  ]
+}
+
+test "a thousand matches are counted among a million numbers" {
+  numbers = List.filled_by(1_000_000, n => n)
+  outcome = has_matching(numbers, 1_000, 1_000, n => at_least(n, 999_000))
+  expect outcome.passed
+  expect outcome.description() == "it should have exactly 1,000 matching elements"
 }

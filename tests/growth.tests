@@ -8,12 +8,14 @@ import ./patterns { ListPattern, Pattern, Record, Value, run }
 // Puts a value one level deeper, and its pattern inside a matcher that reaches it there. The
 // verdict stays the same.
 fn wrapped(edit rng: Rng, take value: Value, take pattern: Pattern) -> (Value, Pattern) {
-  match rng.below(12) {
+  match rng.below(14) {
     0 => (:record(Record { left: value, right: :number(0) }), :record(:left, pattern))
     1 => (:optional(value), :present(pattern))
     2 => (:map(Map.of_pairs([("a", value)])), :map(:entry("a", pattern)))
     3 => (:map(Map.of_pairs([("a", value)])), :map(:every_entry(pattern)))
     4 => (:list([value]), :list(:every_element(pattern)))
+    5 => (:list([value]), :list(:matching(1, 1, pattern)))
+    6 => (:list([value]), :list(:matching(0, 0, :denied(pattern))))
     else => among_numbers(edit rng, value, pattern)
   }
 }

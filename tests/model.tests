@@ -173,6 +173,7 @@ fn judge_list(items: [Value], pattern: ListPattern) -> Ruling {
     :element(index, inner) => under(:index(index), judge_held(items.get(index), inner))
     :every_element(inner) => of_every(judge_elements(items, inner))
     :some_element(inner) => of_some(judge_elements(items, inner))
+    :matching(least, most, inner) => judge_count(judge_elements(items, inner), least, most)
     :in_order(patterns) => judge_in_order(items, patterns)
     :in_any_order(patterns) => judge_pairing(items, patterns, allows_others: false)
     :includes(patterns) => judge_pairing(items, patterns, allows_others: true)
@@ -182,6 +183,25 @@ fn judge_list(items: [Value], pattern: ListPattern) -> Ruling {
     :includes_in_order(patterns) => judge_with_gaps(items, patterns)
     :includes_run(patterns) => judge_run(items, patterns)
   }
+}
+
+fn judge_count(rulings: [Ruling], least: Int, most: Int) -> Ruling {
+  count = rulings.count(ruling => ruling.is_true)
+  is_true = least <= count and count <= most
+  named = if count < least { combined(false, rulings) } else { combined(true, rulings) }
+  if not named.reasons.is_empty() { return Ruling { ..named, is_true } }
+
+  wanted = if least == most {
+    "exactly {matching_elements(least)}"
+  } else {
+    "between {least} and {most} matching elements"
+  }
+
+  fact(is_true, "have {wanted}", matching_elements(count))
+}
+
+fn matching_elements(count: Int) -> Text {
+  if count == 1 { "1 matching element" } else { "{count} matching elements" }
 }
 
 fn judge_in_order(items: [Value], patterns: [Pattern]) -> Ruling {

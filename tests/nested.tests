@@ -45,6 +45,9 @@ fn is_in_list(items: [Value], path: [Step], found: Str) -> Bool {
   match path {
     [] => found == items.size.with_noun("element")
       or found == "none"
+      // A count only names the list if none of its elements match, or all do.
+      or found == "0 matching elements"
+      or found == items.size.with_noun("matching element")
       or found
         == if items.is_empty() { "no elements" } else { "only ones that other expectations need" }
     [:index(index), ..] => is_in_optional(items.get(index), path[1..], found)

@@ -1,9 +1,9 @@
 // Generated data, and patterns that nest the real matchers in one another to check it.
 import matchers {
   Outcome, absent, all_of, any_of, at_least, contains, element, ends_with, entry, equals,
-  every_element, every_entry, field, has_size, in_any_order, in_case, in_order, includes,
-  includes_in_order, includes_run, lined_up, negate, none_of, present, some_element, some_entry,
-  starts_with,
+  every_element, every_entry, field, has_matching, has_size, in_any_order, in_case, in_order,
+  includes, includes_in_order, includes_run, lined_up, negate, none_of, present, some_element,
+  some_entry, starts_with,
 }
 import random { Rng }
 
@@ -41,6 +41,7 @@ pub type ListPattern =
   | element(Size, Pattern)
   | every_element(Pattern)
   | some_element(Pattern)
+  | matching(Int, Int, Pattern)
   | in_order(List<Pattern>)
   | in_any_order(List<Pattern>)
   | includes(List<Pattern>)
@@ -100,6 +101,7 @@ fn run_list(items: [Value], pattern: ListPattern) -> Outcome {
     :element(index, inner) => element(items, index, item => run(item, inner))
     :every_element(inner) => every_element(items, item => run(item, inner))
     :some_element(inner) => some_element(items, item => run(item, inner))
+    :matching(least, most, inner) => has_matching(items, least, most, item => run(item, inner))
     :in_order(patterns) => in_order(items, patterns, run, sketch, _ => "it")
     :in_any_order(patterns) => in_any_order(items, patterns, run, sketch, _ => "it")
     :includes(patterns) => includes(items, patterns, run, _ => "it")
@@ -243,7 +245,7 @@ fn shaped_pattern(edit rng: Rng, value: Value, depth: Int) -> Pattern {
 }
 
 fn list_pattern(edit rng: Rng, items: [Value], depth: Int) -> ListPattern {
-  match rng.below(11) {
+  match rng.below(13) {
     0 => :size(rng.below(4))
     1 => :element(rng.below(3), pattern_for_one(edit rng, items, depth))
     2 => :every_element(pattern_for_one(edit rng, items, depth))
@@ -253,6 +255,7 @@ fn list_pattern(edit rng: Rng, items: [Value], depth: Int) -> ListPattern {
     6 => :lined_up(patterns_for_most(edit rng, items.filter(_ => rng.chance(0.8)), depth))
     7 => :includes_in_order(patterns_for_most(edit rng, items.filter(_ => rng.chance(0.7)), depth))
     8 => :includes_run(patterns_for_most(edit rng, items.last_items(1 + rng.below(2)), depth))
+    9 | 10 => :matching(rng.below(3), rng.below(3), pattern_for_one(edit rng, items, depth))
     else => :in_any_order(patterns_for_most(edit rng, rng.sample(items, items.size), depth))
   }
 }
