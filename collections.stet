@@ -32,6 +32,8 @@ pub fn some_element<T>(actual: [T], matcher: fn(T) -> Outcome) -> Outcome {
 pub fn has_matching<T>(actual: [T], least: Int, most: Int, matcher: fn(T) -> Outcome) -> Outcome {
   require least >= 0, most >= 0
 
+  claim result.passed == (least <= actual.count(element => matcher(element).passed) <= most)
+
   phrase = count_phrase(least, most)
   counted(match_each(actual, matcher), least, most, phrase).described_as(phrase)
 }
@@ -75,9 +77,19 @@ fn match_each<T>(actual: [T], matcher: fn(T) -> Outcome) -> List<Outcome> {
 
 // Keeps just the elements that explain the verdict on how many of them passed.
 fn counted(take elements: List<Outcome>, least: Int, most: Int, phrase: Str) -> Outcome {
+  spec passed_count = (old elements).count(element => element.passed)
+
+  claim result.passed == (least <= passed_count <= most)
+  claim keeps_only(result, old elements, passed_count >= least)
+
   count = elements.count(element => element.passed)
   has_enough = count >= least
   elements.retain(element => element.passed == has_enough)
+  prove every kept in elements { kept.passed == has_enough and (old elements).has(kept) }
+  prove every element in old elements {
+    if element.passed == has_enough { elements.has(element) }
+  }
+
   if elements.is_empty() {
     return check(least <= count <= most, phrase, matching_count(count))
   }
@@ -86,6 +98,26 @@ fn counted(take elements: List<Outcome>, least: Int, most: Int, phrase: Str) -> 
 
   // Denying `any_of` gives `none_of`, where denying `all_of` would list them as alternatives.
   if count > most { none_of(elements) } else { any_of(elements) }
+}
+
+// The outcome is a group of just the elements whose verdict is `passed`, or of their denials. If
+// there are none, it's one check.
+pub spec fn keeps_only(outcome: Outcome, elements: [Outcome], passed: Bool) -> Bool {
+  if every element in elements { element.passed != passed } { return outcome.node is :check(_) }
+  outcome.node is :group(_, parts)
+    and (every part in parts { part.passed == outcome.passed })
+    and (every part in parts {
+      any element in elements { element.passed == passed and is_or_denies(part, element) }
+    })
+    and every element in elements {
+      if element.passed == passed {
+        any part in parts { is_or_denies(part, element) }
+      }
+    }
+}
+
+pub spec fn is_or_denies(part: Outcome, element: Outcome) -> Bool {
+  part == element or element.passed and are_opposites(element, part)
 }
 
 fn count_phrase(least: Int, most: Int) -> Text {

@@ -2,10 +2,10 @@
 // users can't import it.
 import ./matchers {
   Expectation, Failure, Outcome, Step, absent, all_of, any_of, are_opposites, at_least, at_most,
-  between, check, element, entry, equals, every_element, every_entry, field, greater_than, has_only,
-  in_any_order, in_case, in_order, includes, includes_in_order, includes_run, is_blamed, is_case,
-  less_than, lined_up, negate, none_of, pointed_offset, present, satisfies, some_element,
-  some_entry,
+  between, check, element, entry, equals, every_element, every_entry, field, greater_than,
+  has_matching, has_only, in_any_order, in_case, in_order, includes, includes_in_order,
+  includes_run, is_blamed, is_case, is_or_denies, is_under, keeps_only, less_than, lined_up, negate,
+  none_of, pointed_offset, present, satisfies, some_element, some_entry,
 }
 
 pub proof fn negating_twice_changes_nothing(outcome: Outcome) {
@@ -243,6 +243,118 @@ pub proof fn every_and_some_add_the_index(parts: [Outcome], failure: Failure) {
   claim of_every.passed == every part in parts { part.passed }
   claim of_some.passed == any part in parts { part.passed }
   claim names_elements(of_every, parts, failure) and names_elements(of_some, parts, failure)
+}
+
+spec fn passed_count(parts: [Outcome]) -> Int { parts.count(part => part.passed) }
+
+pub fn a_count_names_its_elements(parts: [Outcome], least: Int, most: Int) -> Outcome {
+  require least >= 0, most >= 0
+
+  claim result.passed == (least <= passed_count(parts) <= most)
+  claim every failure: Failure {
+    names_one_kind(result, parts, passed_count(parts) >= least, failure)
+  }
+
+  // Nobody is sent to an element whose change would take the count further off.
+  claim every failure: Failure {
+    if is_blamed(result, failure.path, failure.expected, failure.found) {
+      every index, part in parts {
+        if failure.path.size > 0 and failure.path[0] == :index(index) {
+          if passed_count(parts) < least { not part.passed } else { part.passed }
+        }
+      }
+    }
+  }
+
+  claim never panics except ["deep recursion"]
+
+  outcome = has_matching(parts, least, most, itself)
+  spec has_enough = passed_count(parts) >= least
+  prove any elements: List<Outcome> { holds_one_kind(outcome, elements, parts, has_enough) }
+  prove every elements: List<Outcome> {
+    every failure: Failure {
+      if holds_one_kind(outcome, elements, parts, has_enough) {
+        names_one_kind(outcome, parts, has_enough, failure)
+      }
+    }
+  } by {
+    names_what_it_holds(outcome, elements, parts, has_enough, failure)
+  }
+
+  outcome
+}
+
+// The reasons are those of the elements whose verdict is `passed`. If there's no such element, they
+// lie at the list itself.
+spec fn names_one_kind(outcome: Outcome, parts: [Outcome], passed: Bool, failure: Failure) -> Bool {
+  if every part in parts { part.passed != passed } {
+    return if is_reason(outcome, failure) { failure.path.size == 0 }
+  }
+
+  is_reason(outcome, failure) == any index, part in parts {
+    part.passed == passed and is_reason_at(:index(index), part, failure)
+  }
+}
+
+// `elements` are the parts under their indexes. Below its heading, the outcome keeps only those
+// whose verdict is `passed`.
+spec fn holds_one_kind(
+  outcome: Outcome,
+  elements: [Outcome],
+  parts: [Outcome],
+  passed: Bool,
+) -> Bool {
+  outcome.node is :described(_, inner)
+    and keeps_only(inner, elements, passed)
+    and elements.size == parts.size
+    and every index, part in parts { is_under(elements[index], index, part) }
+}
+
+proof fn names_what_it_holds(
+  outcome: Outcome,
+  elements: [Outcome],
+  parts: [Outcome],
+  passed: Bool,
+  failure: Failure,
+) {
+  require holds_one_kind(outcome, elements, parts, passed)
+
+  claim names_one_kind(outcome, parts, passed, failure)
+
+  prove every index, part in parts {
+    elements[index].passed == part.passed
+      and is_reason(elements[index], failure) == is_reason_at(:index(index), part, failure)
+  }
+
+  if outcome.node is :described(_, inner) and inner.node is :group(_, members) {
+    prove is_reason(outcome, failure) == any member in members { is_reason(member, failure) }
+    prove every member in members {
+      every indexed in elements {
+        if is_or_denies(member, indexed) {
+          is_reason(member, failure) == is_reason(indexed, failure)
+        }
+      }
+    } by {
+      same_reasons(member, indexed, failure)
+    }
+  }
+}
+
+proof fn same_reasons(a: Outcome, b: Outcome, failure: Failure) {
+  require is_or_denies(a, b)
+
+  claim is_reason(a, failure) == is_reason(b, failure)
+
+  if a != b {
+    blame_of_opposite(b, a, failure.path, failure.expected, failure.found)
+  }
+}
+
+pub proof fn a_count_ignores_order(parts: [Outcome], reordered: [Outcome], least: Int, most: Int) {
+  require is_permutation(parts, reordered), least >= 0, most >= 0
+
+  claim has_matching(parts, least, most, itself).passed
+    == has_matching(reordered, least, most, itself).passed
 }
 
 spec fn names_entries(outcome: Outcome, parts: Map<Text, Outcome>, failure: Failure) -> Bool {
