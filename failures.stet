@@ -50,8 +50,11 @@ fn Outcome.add_failures(self, edit path: List<Step>, edit failures: List<Failure
     :check(leaf) =>
       failures.push(Failure { path: copy path, expected: leaf.expectation, found: leaf.found })
     :group(_, parts) => for done, part in parts {
+      // Nothing has been added until a part fails.
       invariant (failures.size == (old failures).size)
         == every earlier in parts[..done] { earlier.passed }
+
+      // No failure of an earlier part is left off.
       invariant every failure: Failure {
         every earlier in parts[..done] {
           if is_blamed_below(earlier, path, failure) { failures.has(failure) }
