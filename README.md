@@ -76,6 +76,8 @@ addresses: expected to have exactly 1 matching element:
 ```
 If too few match, it gives the failures of the others. If too many do, or it passes and is denied, it names what matched in each one that does. If that leaves no element to name, as with an empty list, it names the list and says how many matched.
 
+It checks each element once, and a million numbers take about 0.3 s. When too many match, it denies their outcomes, which walks them as `negate` does. If that happens at every level of nested data, a depth of 5,000 takes 3 s, and 16,000 over half a minute.
+
 ## Reading an outcome
 | Call | Gives |
 |-|-|
@@ -111,10 +113,11 @@ The proofs assume the claims of Stet's own library, and all but the last are abo
 - **Any order.** `in_any_order` passes exactly when the elements can be paired one to one with the expectations, and `includes` exactly when each expectation can have an element of its own. This is for lists of Int, with a matcher that may accept any set of pairs. If `includes` has expectations, each reason for its denial is a check that passed in an element that met one of them, under that element's index, whatever outcomes the matcher returns. The rest is only tested: that such a denial names exactly the paired elements, the other paths of these two matchers, that a failed pairing leaves as little over as it can, and the choice of the nearest expectation.
 - **Lined up.** `lined_up` gives the verdict of `in_order`, and the very same outcome if it passes or every repair takes over 100 changes. Otherwise, after the check of the sizes, its outcome has one part for each change of a shortest repair, in the lists' order. Removing the extra elements, supplying the missing ones and correcting the failed pairs makes the list match, and no fewer such changes would. A failed pair's part is its own outcome, and both that and an extra element are under the element's index. Which of several shortest repairs is chosen is only tested, and so are the words that say which expectation is missing, and where.
 - **Gaps and runs.** `includes_in_order` passes exactly when each expectation can have an element that meets it, at rising indexes, and `includes_run` exactly when some consecutive elements meet them, one each, in order. If there are expectations, each reason for a denial is a check that passed in an element that met one of them, under that element's index. That those are the earliest elements, which expectation goes without, and the choice of the nearest run are only tested.
+- **Counts.** `has_matching` passes exactly when the number of matching elements is within the two counts, whatever their order. If too few match, its failures are exactly those of the other elements. If too many do, or it passes and is denied, they're exactly those of denying each element that matches. Each is under its element's index, and if there's no such element, the failure is at the list's path. The order of the failures, that they aren't listed as alternatives, and that each element is checked once are only tested.
 - **Values.** `is_case`, `absent`, `has_size` and `is_empty` give the right verdict, and on Ints so do `equals`, `satisfies`, `between` and the four bounds.
 - **Text.** `equals_text`, `starts_with`, `ends_with`, `contains` and `has_only` give the right verdict, and a failure that points into the text has its offset's line and column. A failed `has_only` points to the first character that isn't allowed. A denied `contains` points to the first occurrence, and a denied `starts_with` or `ends_with` to where the match begins. A failed `equals_text` or `starts_with` points to the end of the shorter text, or at most 3 bytes before the first byte that differs. Exactly which character those two, `ends_with` and `is_blank` blame is only tested.
 - **No forged lines.** The number of lines in a report follows from the tree's shape, whatever text is in it. Apart from its line breaks, it has no ASCII control character, and nor does a description or a printed failure. Escaping the rest of Unicode's is only tested.
 - **Unseen characters.** None of the hard-to-see characters that are listed above is ever raw in a report, a description or a printed failure. That an escape takes its place, how that's spelled, and that other characters print as they are, is only tested.
-- **No panics.** The text matchers, `in_order`, `includes` and `includes_in_order` don't panic. Nor do `in_any_order`, `negate`, `failures()`, `report()` and `description()`, unless a tree is too deep for the stack, or `in_any_order` counts 2^63 failures. `in_any_order` and `includes` are proved for the same Int lists as above. This leaves out your own functions, and running out of memory.
+- **No panics.** The text matchers, `in_order`, `includes` and `includes_in_order` don't panic. Nor do `in_any_order`, `has_matching`, `negate`, `failures()`, `report()` and `description()`, unless a tree is too deep for the stack, `has_matching` is given a negative count, or `in_any_order` counts 2^63 failures. `in_any_order` and `includes` are proved for the same Int lists as above. This leaves out your own functions, and running out of memory.
 
 The rest is only tested: the verdicts of `close_to`, `is_blank` and comparisons of other types, the words of every check, report and description, how long anything takes, how often a pair is compared, and that the other matchers don't panic. tests/nested.tests nests the real matchers in one another on generated data, denied and not. It follows each failure's path through the data, and compares the whole list of failures with a plain model's, unless a list could be paired in several ways.
