@@ -104,20 +104,23 @@ With a longer list, only the four largest outcomes are kept for each expectation
 - `includes_run` tries each place only as far as it has to, so a run of 500,000 with 5 wrong is found among a million numbers in 0.7 s. If no place comes near, or all do, it compares the whole run at every place. That's 1 s for a run of 100 among 100,000.
 
 ## What's proved
-The proofs assume the claims of Stet's own library, and all but the last are about calls that return. A generic matcher is proved for the types that proved.stet gives it, with a matcher inside it that may return any outcome, unless a line below says otherwise.
+The proofs assume the claims of Stet's own library. Apart from "No panics", they're about calls that return. A generic matcher is proved for the types that proved.stet gives it. The matcher that you pass to it may return any outcome, but has to give the same one for the same value. So the proofs don't cover one that remembers earlier elements.
 
-- **Logic.** The verdicts of `all_of`, `any_of`, `none_of`, `and`, `or` and `negate` are those of Boolean logic. Negating twice gives back the same tree, De Morgan's laws hold of the verdicts, and reordering the parts never changes one. Combining outcomes loses none of the reasons for the verdict, and adds none.
+Reasons and paths are proved as `failures()` returns them. That `report()` prints those same reasons and paths is only tested.
+
+- **Logic.** The verdicts of `all_of`, `any_of`, `none_of`, `and`, `or` and `negate` are those of Boolean logic. Negating twice gives back the same tree, De Morgan's laws hold of the verdicts, and reordering the parts never changes one. Combining one or more outcomes loses none of the reasons for the verdict, and adds none. For a denied `none_of`, that's only tested.
 - **Failures.** `failures()` is empty exactly when the outcome passed. It lists every failed check that isn't inside a part that passed, with its path and its words, and nothing else. Their order is only tested.
 - **Denials.** The failures of `negate(outcome)` are exactly the checks that made `outcome` pass, each with its path, what it found and the opposite expectation.
 - **Paths.** `field`, `in_case`, `present`, `element`, `entry`, `every_element`, `some_element`, `every_entry`, `some_entry` and `in_order` give the right verdict. Denied or not, they pass on the reasons of just the parts that are responsible, under the right field, case, index or key. What `in_order` says of sizes, and of an extra or a missing element, is only tested.
-- **Any order.** `in_any_order` passes exactly when the elements can be paired one to one with the expectations, and `includes` exactly when each expectation can have an element of its own. This is for lists of Int, with a matcher that may accept any set of pairs. If `includes` has expectations, each reason for its denial is a check that passed in an element that met one of them, under that element's index, whatever outcomes the matcher returns. The rest is only tested: that such a denial names exactly the paired elements, the other paths of these two matchers, that a failed pairing leaves as little over as it can, and the choice of the nearest expectation.
+- **Any order.** `in_any_order` passes exactly when the elements can be paired one to one with the expectations, and `includes` exactly when each expectation can have an element of its own. This is proved for lists of Int, with a matcher that makes one check and may accept any set of pairs. What either names when it fails is only tested, including that it leaves as little over as it can. So is what a denied `in_any_order` names.
 - **Lined up.** `lined_up` gives the verdict of `in_order`, and the very same outcome if it passes or every repair takes over 100 changes. Otherwise, after the check of the sizes, its outcome has one part for each change of a shortest repair, in the lists' order. Removing the extra elements, supplying the missing ones and correcting the failed pairs makes the list match, and no fewer such changes would. A failed pair's part is its own outcome, and both that and an extra element are under the element's index. Which of several shortest repairs is chosen is only tested, and so are the words that say which expectation is missing, and where.
-- **Gaps and runs.** `includes_in_order` passes exactly when each expectation can have an element that meets it, at rising indexes, and `includes_run` exactly when some consecutive elements meet them, one each, in order. If there are expectations, each reason for a denial is a check that passed in an element that met one of them, under that element's index. That those are the earliest elements, which expectation goes without, and the choice of the nearest run are only tested.
+- **Gaps and runs.** `includes_in_order` passes exactly when each expectation can have an element that meets it, at rising indexes, and `includes_run` exactly when some consecutive elements meet them, one each, in order. What they name when they fail is only tested: the expectation that goes without, or the nearest run and its paths.
+- **Denying that a list includes something.** A denied `includes`, `includes_in_order` or `includes_run` that has expectations names only what matched, under the index of an element that met one of them. Which of those elements it names is only tested.
 - **Counts.** `has_matching` passes exactly when the number of matching elements is within the two counts, whatever their order. If too few match, its failures are exactly those of the other elements. If too many do, or it passes and is denied, they're exactly those of denying each element that matches. Each is under its element's index, and if there's no such element, the failure is at the list's path. The order of the failures, that they aren't listed as alternatives, and that each element is checked once are only tested.
-- **Values.** `is_case`, `absent`, `has_size` and `is_empty` give the right verdict, and on Ints so do `equals`, `satisfies`, `between` and the four bounds.
+- **Values.** `is_case`, `absent`, `has_size` and `is_empty` give the right verdict, and on Ints so do `equals`, `satisfies`, `between`, `less_than`, `at_most`, `at_least` and `greater_than`. Comparing by a function of your own is only tested.
 - **Text.** `equals_text`, `starts_with`, `ends_with`, `contains` and `has_only` give the right verdict, and a failure that points into the text has its offset's line and column. A failed `has_only` points to the first character that isn't allowed. A denied `contains` points to the first occurrence, and a denied `starts_with` or `ends_with` to where the match begins. A failed `equals_text` or `starts_with` points to the end of the shorter text, or at most 3 bytes before the first byte that differs. Exactly which character those two, `ends_with` and `is_blank` blame is only tested.
-- **No forged lines.** The number of lines in a report follows from the tree's shape, whatever text is in it. Apart from its line breaks, it has no ASCII control character, and nor does a description or a printed failure. Escaping the rest of Unicode's is only tested.
+- **No forged lines.** The number of lines in a report follows from the tree's shape, whatever text is in it. Apart from its line breaks, it has no ASCII control character, and nor does a description or a printed failure. Escaping Unicode's other control characters and line separators, such as U+2028, is only tested.
 - **Unseen characters.** None of the hard-to-see characters that are listed above is ever raw in a report, a description or a printed failure. That an escape takes its place, how that's spelled, and that other characters print as they are, is only tested.
-- **No panics.** The text matchers, `in_order`, `includes` and `includes_in_order` don't panic. Nor do `in_any_order`, `has_matching`, `negate`, `failures()`, `report()` and `description()`, unless a tree is too deep for the stack, `has_matching` is given a negative count, or `in_any_order` counts 2^63 failures. `in_any_order` and `includes` are proved for the same Int lists as above. This leaves out your own functions, and running out of memory.
+- **No panics.** The text matchers, `in_order`, `includes` and `includes_in_order` don't panic. Nor do `in_any_order`, `has_matching`, `negate`, `failures()`, `report()` and `description()`, unless a tree is too deep for the stack, `has_matching` is given a negative count, or `in_any_order` counts 2^63 failures. `in_any_order` and `includes` are proved for the lists and matchers under "Any order". This leaves out `lined_up`, `includes_run` and the other matchers, your own functions, and running out of memory.
 
 The rest is only tested: the verdicts of `close_to`, `is_blank` and comparisons of other types, the words of every check, report and description, how long anything takes, how often a pair is compared, and that the other matchers don't panic. tests/nested.tests nests the real matchers in one another on generated data, denied and not. It follows each failure's path through the data, and compares the whole list of failures with a plain model's, unless a list could be paired in several ways.
