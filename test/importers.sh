@@ -61,3 +61,79 @@ release_and_run << END
 folders: expected to include [2, 3]:
   folders: expected to have an element that matches 3, found none
 END
+
+# A program's proof takes in every `proved require` that it reaches, and can't see into a recursive
+# matcher. So this one calls itself through each matcher that takes another, and reads the outcome
+# in every way.
+cat > src/main.stet << 'END'
+import local/matchers {
+  Outcome, all_of, any_of, close_to, contains, element, entry, equals, every_element, every_entry,
+  field, has_matching, in_any_order, in_case, in_order, includes, includes_in_order, includes_run,
+  lined_up, negate, none_of, present, some_element, some_entry,
+}
+
+type Tree =
+  | leaf(Text, F64)
+  | list(List<Tree>)
+  | map(Map<Text, Tree>)
+  | optional(Tree?)
+
+fn itself(tree: Tree) -> read Tree { tree }
+fn show(_tree: Tree) -> Text { "a tree" }
+
+fn held(tree: Tree) -> read Tree? {
+  :optional(inner) = tree else return none
+  inner
+}
+
+fn same(a: Tree, b: Tree) -> Outcome {
+  match a {
+    :leaf(name, weight) => contains(name, "a").and(close_to(weight, 1.0, 0.5)).or(equals(name, "b"))
+    :list(items) => {
+      :list(others) = b else return any_of([])
+      all_of([
+        in_order(items, others, same, show, show),
+        lined_up(items, others, same, show, show),
+        in_any_order(items, others, same, show, show),
+        includes(items, others, same, show),
+        includes_in_order(items, others, same, show),
+        includes_run(items, others, same, show),
+        every_element(items, item => same(item, b)),
+        some_element(items, item => same(item, b)),
+        has_matching(items, 1, 2, item => same(item, b)),
+        element(items, 0, item => same(item, b)),
+      ])
+    }
+    :map(entries) => none_of([
+      entry(entries, "a", value => same(value, b)),
+      every_entry(entries, (_, value) => same(value, b)),
+      some_entry(entries, (_, value) => negate(same(value, b))),
+    ])
+    :optional(inner) => any_of([
+      present(inner, value => field(value, "value", itself, part => same(part, b))),
+      in_case(a, "optional", held, value => same(value, b), show),
+    ])
+  }
+}
+
+fn leaf(name: Str) -> Tree {
+  claim result is :leaf(own, _) and own == name
+
+  :leaf(name, 1.0)
+}
+
+fn main() {
+  tree: Tree = :list([leaf("a")])
+  outcome = same(tree, tree).described_as("be the same")
+  outcome.verify()
+  Console.print(outcome.description())
+  Console.print(outcome.report())
+  Console.print("{negate(outcome).failures().is_empty()}")
+}
+END
+
+release_and_run << END
+it should be the same
+passed: it should be the same
+false
+END
