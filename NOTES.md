@@ -16,6 +16,7 @@
 10. A match with gaps (`includes_in_order`), or a run (`includes_run`), is found whenever one exists, and never otherwise.
 11. `has_matching` passes exactly when the number of matching elements is within its two counts, whatever their order.
 12. When too few elements match, `has_matching` blames none that matches. When too many do, it blames no other element.
+13. Using a matcher, even from one that calls itself, leaves a program nothing that it can't prove. So no `proved require` may be about what the caller's matcher returns.
 
 ## Other rules that a user would notice
 - Every check runs, even once the verdict is settled, so that all the failures are reported. But `includes_in_order` and `includes_run` stop at the first match.

@@ -106,6 +106,8 @@ With a longer list, only the four largest outcomes are kept for each expectation
 ## What's proved
 The proofs assume the claims of Stet's own library. Apart from "No panics", they're about calls that return. A generic matcher is proved for the types that proved.stet gives it. The matcher that you pass to it may return any outcome, but has to give the same one for the same value. So the proofs don't cover one that remembers earlier elements.
 
+Your own program needn't prove anything about its matchers. test/importers.sh releases programs whose matchers call themselves through each of these.
+
 Reasons and paths are proved as `failures()` returns them. That `report()` prints those same reasons and paths is only tested.
 
 - **Logic.** The verdicts of `all_of`, `any_of`, `none_of`, `and`, `or` and `negate` are those of Boolean logic. Negating twice gives back the same tree, De Morgan's laws hold of the verdicts, and reordering the parts never changes one. Combining one or more outcomes loses none of the reasons for the verdict, and adds none. For a denied `none_of`, that's only tested.

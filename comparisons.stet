@@ -94,9 +94,9 @@ fn Comparisons.outcome<T, E>(
   expected: [E],
   matcher: pure fn(T, E) -> Outcome,
 ) -> Outcome {
-  proved require @are_of(actual, expected, matcher), row < expected.size, index < actual.size
+  require row < expected.size, index < actual.size
 
-  claim result == matcher(actual[index], expected[row])
+  claim if @are_of(actual, expected, matcher) { result == matcher(actual[index], expected[row]) }
 
   match @kept[row] {
     :by_index(outcomes) => if outcomes[index] is some(outcome) { return outcome }

@@ -135,10 +135,14 @@ fn pair_up<T, E>(
   comparisons: Comparisons,
   show_expected: fn(E) -> Text,
 ) -> (Pairing, List<Outcome>) {
-  proved require comparisons.are_of(actual, expected, matcher)
+  // This isn't a `proved require`, which importers would have to prove for their own matchers.
+  spec is_consistent = comparisons.are_of(actual, expected, matcher)
 
-  claim (every outcome in result.1 { outcome.passed }) == can_pair(actual, expected, matcher)
-  claim result.0.row_of.size == actual.size and result.0.column_of.size == expected.size
+  claim if is_consistent {
+    (every outcome in result.1 { outcome.passed }) == can_pair(actual, expected, matcher)
+      and result.0.row_of.size == actual.size
+      and result.0.column_of.size == expected.size
+  }
 
   fits = comparisons.fits
   pairs = pairing.largest(fits, actual.size)
@@ -151,19 +155,20 @@ fn pair_up<T, E>(
     }
   })
 
-  prove every row in 0..expected.size {
+  prove not is_consistent or every row in 0..expected.size {
     every index in 0..actual.size {
       fits[row][index] == matcher(actual[index], expected[row]).passed
     }
   }
 
-  prove every row in 0..expected.size { outcomes[row].passed == (pairs.column_of[row] is not none) }
+  prove not is_consistent
+    or every row in 0..expected.size { outcomes[row].passed == (pairs.column_of[row] is not none) }
   spec chosen = pairs.column_of.map(partner => Int(partner else 0))
-  prove if every outcome in outcomes { outcome.passed } {
+  prove if is_consistent and every outcome in outcomes { outcome.passed } {
     is_pairing(actual, expected, matcher, chosen)
   }
 
-  prove every other: List<Int> {
+  prove not is_consistent or every other: List<Int> {
     if is_pairing(actual, expected, matcher, other) { pairing.is_complete(fits, other) }
   }
 
@@ -179,8 +184,7 @@ fn leftovers<T, E>(
   pairs: Pairing,
   show: fn(T) -> Text,
 ) -> List<Outcome> {
-  proved require comparisons.are_of(actual, expected, matcher)
-  proved require pairs.row_of.size == actual.size, pairs.column_of.size == expected.size
+  require pairs.row_of.size == actual.size, pairs.column_of.size == expected.size
 
   indexes = unpaired(pairs.row_of)
   rows = unpaired(pairs.column_of)
@@ -204,7 +208,7 @@ fn leftovers<T, E>(
 // Gives each element the nearest expectation that's still free. The element with the nearest one of
 // all chooses first, so that a stray doesn't take the partner of one that's nearly right.
 fn nearest_pairs(distances: [List<Int>], expectation_count: Size) -> List<Size?> {
-  proved require every row in distances { row.size == expectation_count }
+  require distances.all(row => row.size == expectation_count)
 
   claim result.size == distances.size
   claim every choice in result {
