@@ -1,0 +1,51 @@
+#!/bin/sh
+# Runs README.md's example in a separate program, to see what a failed test of its kind prints.
+set -eu
+
+package=$PWD
+program=$(mktemp -d)
+trap 'rm -rf "$program"' EXIT
+cd "$program"
+stet new . tool empty > /dev/null
+stet add "$package" local/matchers > /dev/null
+
+# Prints README.md's first block of code in the language $1.
+block() { sed -n "/^\`\`\`$1\$/,/^\`\`\`\$/{/^\`\`\`\$/q;/^\`\`\`/d;p;}" "$package/README.md"; }
+
+block stet > src/main.stet
+stet test
+stet run > printed.txt
+block text | diff - printed.txt
+
+# Writes a program that prints the report of the outcome $1, and tests it as README.md does.
+write_test() {
+  cat > src/main.stet << END
+import local/matchers { Outcome, all_of, any_of, at, contains, equals, every_element, negate }
+
+fn outcome() -> Outcome { $1 }
+fn main() { Console.print(outcome().report()) }
+
+END
+  block stet | sed -n '/^test /,$s/valid_pupil(Pupil {[^}]*})/outcome()/p' >> src/main.stet
+}
+
+# Expects the test to fail, and each line of standard input to end a line of its output, in order.
+fails_showing() {
+  if stet test < /dev/null > output.txt 2>&1; then exit 1; fi
+  cat output.txt
+  awk 'BEGIN { count = shown = 0 }
+    NR == FNR { lines[count++] = $0; next }
+    shown < count && substr($0, length($0) - length(lines[shown]) + 1) == lines[shown] { shown++ }
+    END { exit !(count > 1 && shown == count) }' - output.txt
+}
+
+write_test 'equals(1, 1)'
+stet test
+
+write_test 'at(:field("name"), equals("a", "b")).and(equals(1, 2).or(equals(1, 3)))'
+fails_showing << 'END'
+name: expected to equal "b", found "a"
+expected at least one of these:
+  - expected to equal 2, found 1
+  - expected to equal 3, found 1
+END
