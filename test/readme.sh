@@ -49,3 +49,15 @@ expected at least one of these:
   - expected to equal 2, found 1
   - expected to equal 3, found 1
 END
+
+# Whatever its layout and its escapes, a report that fits is shown just as a program prints it.
+for outcome in \
+  'equals(1, 2).described_as("be two")' \
+  'equals("a\\b\n\"c\"", "\{é\}\u{feff}").and(contains("x".repeat(70), "y"))' \
+  'any_of([equals(1, 2).or(equals(1, 3)).described_as("be few"), all_of([equals(1, 4), equals(1, 5)])])' \
+  'negate(every_element(List.filled(39, 1), n => equals(n, 1)))'
+do
+  write_test "$outcome"
+  stet run > printed.txt
+  fails_showing < printed.txt
+done
