@@ -17,6 +17,7 @@
 11. `has_matching` passes exactly when the number of matching elements is within its two counts, whatever their order.
 12. When too few elements match, `has_matching` blames none that matches. When too many do, it blames no other element.
 13. Using a matcher, even from one that calls itself, leaves a program nothing that it can't prove. So no `proved require` may be about what the caller's matcher returns.
+14. `expect outcome.test_report() == ""` passes exactly when the outcome does. If it fails, the test's output has each line of the report on a line of its own, with its indent, as far as there's room.
 
 ## Other rules that a user would notice
 - Every check runs, even once the verdict is settled, so that all the failures are reported. But `includes_in_order` and `includes_run` stop at the first match.

@@ -23,12 +23,16 @@ fn main() {
   if not outcome.passed { Console.print(outcome.report()) }
 }
 
-test "a good pupil is valid" { valid_pupil(Pupil { name: "Bo", marks: [9] }).verify() }
+test "a good pupil is valid" {
+  expect valid_pupil(Pupil { name: "Bo", marks: [9] }).test_report() == ""
+}
 ```
 ```text
 name at line 1, column 4: expected not to contain "?", found "Ann?"
 marks[1]: expected to be between 0 and 10, found 11
 ```
+If such a test fails, `stet test` shows the report as it's laid out, under "what it found". It has room for some 25 lines in all, or with `--only` for 40 of the report, and cuts each at about 200 characters. It does escape the joiners in emoji.
+
 demo/main.stet is a larger example, with variants and alternatives.
 
 ## Matchers
@@ -83,9 +87,10 @@ It checks each element once, and a million numbers take about 0.3 s. When too ma
 |-|-|
 | `passed` | The verdict |
 | `report()`, or `"{outcome}"` | The result in words, with failed alternatives listed under a heading |
+| `test_report()` | `""` if it passed, for a test to expect. Otherwise the report and a last line of spaces, which makes `stet test` lay it out |
 | `description()` | What was expected, as in `for every element of marks, it should be between 0 and 10` |
 | `failures()` | Each reason as data, with its `path`, `expected` and `found` |
-| `verify()` | Nothing if it passed, and otherwise fails with a `Mismatch` that holds the report |
+| `verify()` | Nothing if it passed, and otherwise fails with a `Mismatch` that holds the report, for a caller to catch |
 | `node` | The result tree, for printing it another way |
 
 A description may change with the data, since it covers only the checks that ran. It can't say what would have been asked of an empty list's elements, a missing value or another case. Denying that a map's "pin" equals "0000" is described as `["pin"] should not be present` when there's no such entry. For words that stay the same, use `described_as`.
@@ -112,6 +117,7 @@ Reasons and paths are proved as `failures()` returns them. That `report()` print
 
 - **Logic.** The verdicts of `all_of`, `any_of`, `none_of`, `and`, `or` and `negate` are those of Boolean logic. Negating twice gives back the same tree, De Morgan's laws hold of the verdicts, and reordering the parts never changes one. Combining one or more outcomes loses none of the reasons for the verdict, and adds none. For a denied `none_of`, that's only tested.
 - **Failures.** `failures()` is empty exactly when the outcome passed. It lists every failed check that isn't inside a part that passed, with its path and its words, and nothing else. Their order is only tested.
+- **Tests.** `test_report()` is empty exactly when the outcome passed, and otherwise begins with the report. How `stet test` shows it is only tested.
 - **Denials.** The failures of `negate(outcome)` are exactly the checks that made `outcome` pass, each with its path, what it found and the opposite expectation.
 - **Paths.** `field`, `in_case`, `present`, `element`, `entry`, `every_element`, `some_element`, `every_entry`, `some_entry` and `in_order` give the right verdict. Denied or not, they pass on the reasons of just the parts that are responsible, under the right field, case, index or key. What `in_order` says of sizes, and of an extra or a missing element, is only tested.
 - **Any order.** `in_any_order` passes exactly when the elements can be paired one to one with the expectations, and `includes` exactly when each expectation can have an element of its own. This is proved for lists of Int, with a matcher that makes one check and may accept any set of pairs. What either names when it fails is only tested, including that it leaves as little over as it can. So is what a denied `in_any_order` names.

@@ -2,6 +2,10 @@
 
 part of matchers
 
+// `stet test` lays a text out only if it has a line break and more than this many bytes. Otherwise
+// it quotes it, on one line.
+const laid_out_size = 120
+
 // The failure of `verify`.
 pub data Mismatch { report: Text }
 
@@ -13,7 +17,16 @@ Outcome is Shown {
   fn text(self) -> Text { @report() }
 }
 
-// Fails with the report unless the outcome passed. A test that doesn't catch that shows it.
+// For a test, as in `expect outcome.test_report() == ""`. It's empty for a pass, and otherwise has
+// the report and then a line of spaces, so that `stet test` shows even a short one line by line.
+pub fn Outcome.test_report(self) -> Text {
+  claim result.is_empty() == @passed
+  claim @passed or result.starts_with(@report())
+
+  if @passed { "" } else { "{@report()}\n{" ".repeat(laid_out_size)}" }
+}
+
+// Fails with the report unless the outcome passed, for a caller to catch.
 pub fn Outcome.verify(self) fails Mismatch {
   claim fails == not @passed
 

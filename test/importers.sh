@@ -127,7 +127,7 @@ fn main() {
   outcome = same(tree, tree).described_as("be the same")
   outcome.verify()
   Console.print(outcome.description())
-  Console.print(outcome.report())
+  Console.print(outcome.report() + outcome.test_report())
   Console.print("{negate(outcome).failures().is_empty()}")
 }
 END

@@ -26,12 +26,13 @@ fn outcome() -> Outcome { $1 }
 fn main() { Console.print(outcome().report()) }
 
 END
-  block stet | sed -n '/^test /,$s/valid_pupil(Pupil {[^}]*})/outcome()/p' >> src/main.stet
+  block stet | sed -n '/^test /,${s/valid_pupil(Pupil {[^}]*})/outcome()/;p;}' >> src/main.stet
 }
 
 # Expects the test to fail, and each line of standard input to end a line of its output, in order.
+# Any arguments are for `stet test`.
 fails_showing() {
-  if stet test < /dev/null > output.txt 2>&1; then exit 1; fi
+  if stet test "$@" < /dev/null > output.txt 2>&1; then exit 1; fi
   cat output.txt
   awk 'BEGIN { count = shown = 0 }
     NR == FNR { lines[count++] = $0; next }
@@ -59,5 +60,5 @@ for outcome in \
 do
   write_test "$outcome"
   stet run > printed.txt
-  fails_showing < printed.txt
+  fails_showing --only pupil < printed.txt
 done

@@ -66,6 +66,12 @@ test "verify fails with the report" {
   }
 }
 
+test "a test is given the report of a failure, and nothing for a pass" (formula: Formula) {
+  outcome = run(formula)
+  expect outcome.passed or outcome.test_report().trim_end() == outcome.report()
+  expect (outcome.test_report() == "") == outcome.passed
+}
+
 test "apart from its headings, a report is the list of failures" (formula: Formula) {
   outcome = run(formula)
   if outcome.passed { return }
