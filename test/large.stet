@@ -45,6 +45,15 @@ fn long_texts(size: Size) {
   })
 }
 
+fn near_misses(size: Size) {
+  text = "a".repeat(size)
+  start = Clock.monotonic()
+  timed("a near miss everywhere", () => {
+    contains(text, "{text[..1_000]}b").report().starts_with("line 1, column 1001: ")
+      and Clock.monotonic() - start < 2s
+  })
+}
+
 fn any_order(size: Size) {
   numbers = List.filled_by(size, n => n)
   timed("any order, reversed", () => in_any_order(numbers, numbers.reversed(), equals).passed)
@@ -145,6 +154,7 @@ fn deep_tree(depth: Size) {
 fn main() {
   long_lists(1_000_000)
   long_texts(50_000_000)
+  near_misses(10_000_000)
   any_order(2_000)
   lining_up(1_000_000)
   gaps_and_runs(1_000_000)

@@ -151,3 +151,25 @@ test "is_blank blames the first character that isn't blank" (count: u8, rest: Te
   position = pointed(is_blank("{blanks}{each("x", "é", "\u{ad}", "🦆")}{rest}"))
   expect position?.offset == blanks.size
 }
+
+const rejected = "error: the row was rejected because its delivery address has no"
+
+test "a long text that's nearly there is shown where it parts from the text" {
+  expect contains("{rejected} city", "{rejected} postcode").report()
+    == `line 1, column 65: expected to contain …"very address has no postcode", found …"very address has no city"`
+  expect contains(rejected, "{rejected} postcode").report()
+    == `line 1, column 64: expected to contain …"ivery address has no postcode", found …"ivery address has no"`
+}
+
+test "a search has no position if the text sought is short, or its beginning isn't there" {
+  expect contains("info: done", "{rejected} postcode").report()
+    == `expected to contain "error: the row was rejected because its delivery address has"…, found "info: done"`
+  expect contains("{rejected} city", "has no postcode").report()
+    == `expected to contain "has no postcode", found "error: the row was rejected because its delivery address has"…`
+}
+
+test "a failed search points to the earliest of the longest beginnings" {
+  expect contains("{rejected} city\n{rejected} post\n{rejected} posts", "{rejected} postcode")
+      .report()
+    == `line 2, column 69: expected to contain …" address has no postcode", found …" address has no post\nerror: the row was rejected because its"…`
+}
