@@ -1,6 +1,7 @@
 import matchers {
   Outcome, Position, at, contains, ends_with, equals_text, has_only, is_blank, negate, starts_with,
 }
+import random { Rng }
 
 test "a failure points to a line and a column" {
   expect equals_text("let é\nin x", "let é\nin y").report()
@@ -108,6 +109,19 @@ fn shared_count(a: [Letter], b: [Letter]) -> Int {
   count
 }
 
+// The place of the longest beginning of `sought` that occurs, and how many letters that has.
+fn best_place(letters: [Letter], sought: [Letter]) -> (Int, Int) {
+  counts = List.filled_by(letters.size + 1, i => shared_count(letters[i..], sought))
+  most = counts.max() else 0
+  (counts.find(most) else 0, most)
+}
+
+fn searched_position(letters: [Letter], sought: [Letter]) -> Position? {
+  (place, count) = best_place(letters, sought)
+  if count == sought.size { return position_of(letters, place) }
+  if text_of(sought[..count + 1]).size > 60 { position_of(letters, place + count) } else { none }
+}
+
 // The padding makes the texts long enough to be cut into excerpts.
 test "positions agree with a walk over the characters" (
   x: List<Letter>,
@@ -129,8 +143,7 @@ test "positions agree with a walk over the characters" (
   blamed = if back == b.size or back == a.size { a.size - back } else { a.size - back - 1 }
   expect pointed(ends_with(actual, expected)) == position_of(a, blamed)
 
-  first = List.filled_by(a.size + 1, i => shared_count(a[i..], y)).find(y.size)
-  expect pointed(contains(actual, text_of(y))) == first.map(i => position_of(a, i))
+  expect pointed(contains(actual, text_of(y))) == searched_position(a, y)
 
   newline = has_only(actual, "one line", char => char != '\n')
   expect newline.passed == not a.has(4)
@@ -172,4 +185,45 @@ test "a failed search points to the earliest of the longest beginnings" {
   expect contains("{rejected} city\n{rejected} post\n{rejected} posts", "{rejected} postcode")
       .report()
     == `line 2, column 69: expected to contain …" address has no postcode", found …" address has no post\nerror: the row was rejected because its"…`
+}
+
+// The text sought has from 45 to 90 bytes. The other is made of its beginnings, each with a letter
+// after it, and the last may be cut short.
+fn near_miss(edit rng: Rng) -> (List<Letter>, List<Letter>) {
+  (size, letter_count) = (45 + rng.below(43), 1 + rng.below(6))
+  var sought = List<Letter>(), letters = List<Letter>()
+  while text_of(sought).size < size { sought.push(rng.below(letter_count)) }
+  for _ in 0..=rng.below(4) {
+    letters.extend(sought[..sought.size - rng.below(12)])
+    letters.push(rng.below(6))
+  }
+
+  letters.truncate(letters.size - rng.below(2))
+  (letters, sought)
+}
+
+test "a failed search never shows the same excerpt as expected and as found" (seed: u64) {
+  var rng = random.new(seed)
+  for _ in 0..20 {
+    (letters, sought) = near_miss(edit rng)
+    for failure in contains(text_of(letters), text_of(sought)).failures() {
+      expect failure.expected.phrase != "contain {failure.found}"
+    }
+  }
+}
+
+test "a search for a long text agrees with trying it at every place" (seed: u64) {
+  var rng = random.new(seed)
+  for _ in 0..20 {
+    (letters, sought) = near_miss(edit rng)
+    (text, part) = (text_of(letters), text_of(sought))
+    (place, count) = best_place(letters, sought)
+    outcome = contains(text, part)
+    expect outcome.passed == (count == sought.size)
+    expect pointed(outcome) == searched_position(letters, sought)
+    if not outcome.passed and pointed(outcome) is not none {
+      unequal = equals_text(text, text_of(letters[..place]) + part)
+      expect outcome.report() == unequal.report().replace("to equal", "to contain")
+    }
+  }
 }
