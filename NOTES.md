@@ -1,7 +1,7 @@
 # Notes
 
 ## Open questions about the spec
-- What should `has_matching` say when there's no element to look at? That happens if too few match though none fails, as in an empty list, and if it passes with no matches and is denied. The owner asked for only elements under its heading, but rule 2 needs a reason, so it names the list and the number that matched.
+- Should rule 15 cover `ends_with` too? It can show the same excerpt twice if the texts differ only in the length of a run of over 40 bytes, as when 100 "a" should end with 101. The owner asked that every other search keep its answer, so it does.
 
 ## Rules that must always hold
 1. A check passes exactly when Boolean logic says so. Negating twice changes nothing, denying that all checks pass is the same as saying that some check fails, and the order of alternatives never changes the verdict.
@@ -18,6 +18,7 @@
 12. When too few elements match, `has_matching` blames none that matches. When too many do, it blames no other element.
 13. Using a matcher, even from one that calls itself, leaves a program nothing that it can't prove. So no `proved require` may be about what the caller's matcher returns.
 14. `expect outcome.test_report() == ""` passes exactly when the outcome does. If it fails, the test's output has each line of the report on a line of its own, with its indent, as far as there's room.
+15. A failed `contains` never shows the same excerpt as expected and as found.
 
 ## Other rules that a user would notice
 - Every check runs, even once the verdict is settled, so that all the failures are reported. But `includes_in_order` and `includes_run` stop at the first match.
@@ -28,6 +29,7 @@
 - A NaN fails every comparison, so it passes every negated one. Nothing is within a NaN or a negative tolerance.
 - Indexes and byte offsets count from 0. Lines and columns count from 1, a line ends at LF, and a column is a Char. Text is compared exactly, with no folding or normalizing.
 - A text matcher points to one position: the first at fault, or for `ends_with` the last. If no one position is at fault, as when `contains` finds nothing, the path ends at the text.
+- If the text that `contains` seeks is over 60 bytes and isn't there, but its first 60 are (or fewer, to end on a whole character), it points just after the longest beginning that occurs, in whole characters, at the earliest place. Both texts are shown around where they part, and so is the text sought in the description.
 - A text matcher shows a text of 60 bytes whole. Of a longer one it shows at most 60, starting up to 20 before that position. A heading lists 8 expectations and counts the rest. Neither affects a verdict.
 - Reports, descriptions and printed failures escape control characters and those of rule 7, as in `\u{feff}`. Joiners, variation selectors and combining accents print as they are. The fields of a `Failure` hold what the matcher gave, with nothing more escaped.
 - `includes`, `includes_in_order` and `includes_run` pass with no expectations, and their denial then names the list's size, as in "expected not to have at least 0 elements". Denials of `in_order`, `lined_up` and `in_any_order` always name it, since they ask for a size.

@@ -47,21 +47,62 @@ pub fn ends_with(actual: Str, suffix: Str) -> Outcome {
   check_at(actual, before.size, is_true, "end with {excerpt(suffix, suffix.size - shared)}")
 }
 
-// If it's negated, a failure points to the first place where `part` occurs.
+// If it's negated, a failure points to the first place where `part` occurs. If a long `part` isn't
+// there, but as much as an excerpt would show of it is, a failure points to where the two texts
+// part, after the longest beginning that occurs.
 pub fn contains(actual: Str, part: Str) -> Outcome {
   claim result.passed == actual.contains(part)
+  claim (pointed_offset(result, actual) is not none) == actual.contains(part.first_bytes(60))
   claim if pointed_offset(result, actual) is some(offset) {
-    appears_at(actual, part, offset)
-      and every earlier in 0..offset { not appears_at(actual, part, earlier) }
+    if result.passed {
+      is_first_at(actual, part, offset)
+    } else {
+      any start in 0..=offset { is_longest_beginning(actual, part, start, offset - start) }
+    }
   } else {
     not result.passed
   }
 
   claim never panics
 
-  phrase = "contain {excerpt(part, 0)}"
-  offset = actual.find_bytes(part) else return check(false, phrase, excerpt(actual, 0))
-  check_at(actual, offset, true, phrase)
+  (start, size) = longest_beginning(actual, part)
+    else return check(false, "contain {excerpt(part, 0)}", excerpt(actual, 0))
+  if size == part.size {
+    return check_at(actual, start, true, "contain {excerpt(part, 0)}")
+  }
+
+  check_at(actual, start + size, false, "contain {excerpt(part, size)}")
+}
+
+// The earliest place and the size of the longest beginning of `part` that's in `text`, or none if
+// that's less than an excerpt shows.
+//
+// Each search is for one more character than was found, and goes on from there. Beginnings that
+// keep growing can't overlap much, so together they take about as long as one search.
+fn longest_beginning(text: Str, part: Str) -> (Size, Size)? {
+  claim (result is not none) == text.contains(part.first_bytes(excerpt_size))
+  claim if result is some((start, size)) {
+    is_longest_beginning(text, part, start, size)
+      and text.is_boundary(start)
+      and text.is_boundary(start + size)
+  }
+
+  var size = part.first_bytes(excerpt_size).size
+  var start = try text.find_bytes(part[..size])
+  loop {
+    decreases part.size - size
+    invariant part.is_boundary(size) and is_first_at(text, part[..size], start)
+    invariant text.is_boundary(start) and text.is_boundary(start + size)
+
+    size += text[start + size..].common_prefix(part[size..]).size
+    var rest = part[size..]
+    if rest.next_char() is none { return (start, size) }
+    longer = part.size - rest.size
+    prove every between in size + 1..longer { not part.is_boundary(between) }
+    proof lies_no_earlier(text, part, start, size, longer)
+    start += text[start..].find_bytes(part[..longer]) else return (start, size)
+    size = longer
+  }
 }
 
 // Passes if every character is allowed, and otherwise points to the first that isn't. `kind` names
@@ -142,4 +183,35 @@ pub spec fn part_ways_at(a: [u8], b: [u8], offset: Int) -> Bool {
   0 <= offset <= size
     and a[..offset] == b[..offset]
     and (offset == size or any i in offset..min(offset + 4, size) { a[i] != b[i] })
+}
+
+pub spec fn is_first_at(text: [u8], part: [u8], offset: Int) -> Bool {
+  appears_at(text, part, offset)
+    and every earlier in 0..offset { not appears_at(text, part, earlier) }
+}
+
+// The first `size` bytes of `part` are whole characters that first occur at `start`, and no longer
+// such beginning occurs anywhere.
+pub spec fn is_longest_beginning(text: [u8], part: [u8], start: Int, size: Int) -> Bool {
+  part.is_boundary(size)
+    and is_first_at(text, part[..size], start)
+    and every longer in size + 1..=part.size {
+      if part.is_boundary(longer) {
+        every place in 0..=text.size { not appears_at(text, part[..longer], place) }
+      }
+    }
+}
+
+// Wherever a beginning of `least` bytes or more occurs, so does that of `least`, which a search
+// from `start` would find.
+proof fn lies_no_earlier(text: [u8], part: [u8], start: Int, size: Int, least: Int) {
+  require 0 <= size <= least <= part.size, is_first_at(text, part[..size], start)
+
+  claim every longer in least..=part.size {
+    every place in 0..=text.size {
+      if appears_at(text, part[..longer], place) {
+        place >= start and appears_at(text[start..], part[..least], place - start)
+      }
+    }
+  }
 }

@@ -52,6 +52,13 @@ fn near_misses(size: Size) {
     contains(text, "{text[..1_000]}b").report().starts_with("line 1, column 1001: ")
       and Clock.monotonic() - start < 2s
   })
+
+  // Each line has one more character of the text sought than the line before.
+  count = (2 * size).isqrt()
+  lines = List.filled_by(count, i => text[..i]).join("\n")
+  timed("ever nearer misses", () => {
+    contains(lines, text).report().starts_with("line {count}, column {count}: ")
+  })
 }
 
 fn any_order(size: Size) {
