@@ -153,6 +153,40 @@ test "nearness counts the failures inside a group's parts" {
     == ["[0].marks[2]: expected to equal 9, found 3", "[0].year: expected to equal 5, found 4"]
 }
 
+fn match_rows(rows: [[Int; 4]]) -> Outcome {
+  in_any_order(rows, [[1, 1, 1, 1], [2, 2, 2, 2]], (row, other) => in_order(row, other, equals))
+}
+
+test "a leftover whose nearest expectation is taken doesn't take that of a nearer one" {
+  expect match_rows([[1, 1, 1, 0], [1, 1, 1, 5], [2, 2, 8, 9]]).report() == """
+    expected to match [[1, 1, 1, 1], [2, 2, 2, 2]] in any order:
+      expected to have 2 elements, found 3 elements
+      expected to have an element that matches [1, 1, 1, 1], found none
+      expected to have an element that matches [2, 2, 2, 2], found none
+      [0]: expected to match [1, 1, 1, 1] in order:
+        [0][3]: expected to equal 1, found 0
+      [1]: expected to be absent, found [1, 1, 1, 5]
+      [2]: expected to match [2, 2, 2, 2] in order:
+        [2][2]: expected to equal 2, found 8
+        [2][3]: expected to equal 2, found 9
+    """
+}
+
+test "of two leftovers that are as near, the earlier is set against the expectation" {
+  expect match_rows([[2, 2, 8, 9], [1, 1, 1, 5], [1, 1, 1, 0]]).report() == """
+    expected to match [[1, 1, 1, 1], [2, 2, 2, 2]] in any order:
+      expected to have 2 elements, found 3 elements
+      expected to have an element that matches [1, 1, 1, 1], found none
+      expected to have an element that matches [2, 2, 2, 2], found none
+      [0]: expected to match [2, 2, 2, 2] in order:
+        [0][2]: expected to equal 2, found 8
+        [0][3]: expected to equal 2, found 9
+      [1]: expected to match [1, 1, 1, 1] in order:
+        [1][3]: expected to equal 1, found 5
+      [2]: expected to be absent, found [1, 1, 1, 0]
+    """
+}
+
 test "denying any order names the pairing" {
   expect negate(in_any_order([2, 1], [1, 2], equals)).report() == """
     expected not to match [1, 2] in any order:
