@@ -215,6 +215,10 @@ fn nearest_pairs(distances: [List<Int>], expectation_count: Size) -> List<Size?>
     if choice is some(j) { j < expectation_count }
   }
 
+  claim every i in 0..distances.size {
+    every j in 0..expectation_count { has_as_near(distances, result, i, j) }
+  }
+
   least = distances.map(row => row.min() else 0)
   turns = List<Size>.filled_by(distances.size, i => i).sorted_by(i => least[i])
   var free = List<Size>.filled_by(expectation_count, j => j)
@@ -227,6 +231,14 @@ fn nearest_pairs(distances: [List<Int>], expectation_count: Size) -> List<Size?>
   }
 
   nearest
+}
+
+// Element `i` or expectation `j` has a partner that's as near as they are to each other.
+spec fn has_as_near(distances: [List<Int>], nearest: [Size?], i: Int, j: Int) -> Bool {
+  (nearest[i] is some(own) and distances[i][own] <= distances[i][j])
+    or any other in 0..nearest.size {
+      nearest[other] is some(own) and own == j and distances[other][j] <= distances[i][j]
+    }
 }
 
 // This is `failures().size`, without building them.

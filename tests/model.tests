@@ -341,20 +341,20 @@ fn judge_pairing(items: [Value], patterns: [Pattern], allows_others: Bool) -> Ru
   Ruling { ..all(parts), is_exact: is_only_best and rulings.all(row => all(row).is_exact) }
 }
 
-// The closest element chooses first, among the `free` rows that the pairing left over.
+// Of the elements and the `free` rows that the pairing left over, the closest two go together
+// first.
 fn judge_leftovers(
   items: [Value],
   rulings: [List<Ruling>],
   pairing: [Int?],
-  take free: List<Int>,
+  free: [Int],
 ) -> List<Ruling> {
   indexes = List.filled_by(items.size, i => i).filter(i => not pairing.has(i))
-  turns = indexes.sorted_by(i => free.map(row => rulings[row][i].reasons.size).min() else 0)
+  var pairs = indexes.flat_map(i => free.map(row => (rulings[row][i].reasons.size, i, row)))
   var explained = List.filled_by(items.size, i => under(:index(i), stray(items[i])))
-  for i in turns {
-    [nearest, ..] = free.sorted_by(row => rulings[row][i].reasons.size) else break
-    explained[i] = rulings[nearest][i]
-    free.retain(row => row != nearest)
+  while pairs.sorted() is [(_, i, row), ..] {
+    explained[i] = rulings[row][i]
+    pairs.retain(other => other.1 != i and other.2 != row)
   }
 
   indexes.map(i => explained[i])
