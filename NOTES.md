@@ -19,6 +19,7 @@
 13. Using a matcher, even from one that calls itself, leaves a program nothing that it can't prove. So no `proved require` may be about what the caller's matcher returns.
 14. `expect outcome.test_report() == ""` passes exactly when the outcome does. If it fails, the test's output has each line of the report on a line of its own, with its indent, as far as there's room.
 15. A failed `contains` never shows the same excerpt as expected and as found.
+16. In a failed `in_any_order`, no leftover element and leftover expectation are closer to each other than each is to what it was set against. Having no partner counts as furthest.
 
 ## Other rules that a user would notice
 - Every check runs, even once the verdict is settled, so that all the failures are reported. But `includes_in_order` and `includes_run` stop at the first match.
@@ -35,7 +36,7 @@
 - `includes`, `includes_in_order` and `includes_run` pass with no expectations, and their denial then names the list's size, as in "expected not to have at least 0 elements". Denials of `in_order`, `lined_up` and `in_any_order` always name it, since they ask for a size.
 - When a list can't be paired up in any order, the report names what one largest pairing leaves over. Of `[1, 2]` against `[1, 1]`, either expectation could be the one that goes without.
 - A failed `includes` names the list and each expectation that went without. It doesn't point to a nearest miss, since no element is wrong to be there.
-- When `in_any_order` fails, an element that's left over is explained against the leftover expectation that gives the fewest failures. The closest elements choose first, a tie goes to the earlier one, and any that remain are reported as ones that should be absent.
+- When `in_any_order` fails, the leftover element and expectation that give the fewest failures are set together, and so on with the rest. A tie goes to the earlier element, and then to the earlier expectation. Any elements that remain are reported as ones that should be absent.
 - `lined_up` reports a failed pair under the element's index, an extra element as one that should be absent, and a missing one at the list's path, "before index 1" or "at the end". A line about the sizes comes first if they differ, and isn't a difference. The rest follow in the lists' order.
 - Of the ways to line up that have the fewest differences, `lined_up` takes the one with the fewest failures. If some still tie, then where they first part, a pair beats an extra element, which beats a missing one.
 - Within its limit, the `node` tree of a failed `lined_up` has the check of the sizes and the differences, and leaves out the pairs that passed.

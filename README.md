@@ -120,7 +120,7 @@ Reasons and paths are proved as `failures()` returns them. That `report()` print
 - **Tests.** `test_report()` is empty exactly when the outcome passed, and otherwise begins with the report. How `stet test` shows it is only tested.
 - **Denials.** The failures of `negate(outcome)` are exactly the checks that made `outcome` pass, each with its path, what it found and the opposite expectation.
 - **Paths.** `field`, `in_case`, `present`, `element`, `entry`, `every_element`, `some_element`, `every_entry`, `some_entry` and `in_order` give the right verdict. Denied or not, they pass on the reasons of just the parts that are responsible, under the right field, case, index or key. What `in_order` says of sizes, and of an extra or a missing element, is only tested.
-- **Any order.** `in_any_order` passes exactly when the elements can be paired one to one with the expectations, and `includes` exactly when each expectation can have an element of its own. This is proved for lists of Int, with a matcher that makes one check and may accept any set of pairs. What either names when it fails is only tested, including that it leaves as little over as it can. So is what a denied `in_any_order` names.
+- **Any order.** `in_any_order` passes exactly when the elements can be paired one to one with the expectations, and `includes` exactly when each expectation can have an element of its own. This is proved for lists of Int, with a matcher that makes one check and may accept any set of pairs. What either names when it fails is only tested, including that it leaves as little over as it can. So is what a denied `in_any_order` names. Given the leftovers' counts of failures, no two are closer to each other than each is to its partner, and no expectation is used twice. That the report follows that choice, and how ties go, is only tested.
 - **Lined up.** `lined_up` gives the verdict of `in_order`, and the very same outcome if it passes or every repair takes over 100 changes. Otherwise, after the check of the sizes, its outcome has one part for each change of a shortest repair, in the lists' order. Removing the extra elements, supplying the missing ones and correcting the failed pairs makes the list match, and no fewer such changes would. A failed pair's part is its own outcome, and both that and an extra element are under the element's index. Which of several shortest repairs is chosen is only tested, and so are the words that say which expectation is missing, and where.
 - **Gaps and runs.** `includes_in_order` passes exactly when each expectation can have an element that meets it, at rising indexes, and `includes_run` exactly when some consecutive elements meet them, one each, in order. What they name when they fail is only tested: the expectation that goes without, or the nearest run and its paths.
 - **Denying that a list includes something.** A denied `includes`, `includes_in_order` or `includes_run` that has expectations names only what matched, under the index of an element that met one of them. Which of those elements it names is only tested.

@@ -65,8 +65,8 @@ fn match_in_place<T, E>(
 // its own. It compares every pair. If a list has over 100 elements it may compare some again, which
 // is why `matcher` has to be pure.
 //
-// A failure names each expectation that's left over. Each element that's left over is set against
-// the one of those that it comes closest to, which points to the part of it that's wrong.
+// A failure names each expectation that's left over. The elements that are left over are set
+// against those, the closest pair first, which points to the part of each that's wrong.
 pub fn in_any_order<T, E>(
   actual: [T],
   expected: [E],
@@ -205,8 +205,11 @@ fn leftovers<T, E>(
   })
 }
 
-// Gives each element the nearest expectation that's still free. The element with the nearest one of
-// all chooses first, so that a stray doesn't take the partner of one that's nearly right.
+// Sets together the nearest element and expectation, and so on with the rest. A tie goes to the
+// earlier element, and then to the earlier expectation.
+//
+// Each round settles all the pairs at one distance. So a pair is looked at in no more rounds than
+// it has failures, and counting those took as long.
 fn nearest_pairs(distances: [List<Int>], expectation_count: Size) -> List<Size?> {
   require distances.all(row => row.size == expectation_count)
 
@@ -215,22 +218,62 @@ fn nearest_pairs(distances: [List<Int>], expectation_count: Size) -> List<Size?>
     if choice is some(j) { j < expectation_count }
   }
 
+  claim shares_none(result)
   claim every i in 0..distances.size {
     every j in 0..expectation_count { has_as_near(distances, result, i, j) }
   }
 
-  least = distances.map(row => row.min() else 0)
-  turns = List<Size>.filled_by(distances.size, i => i).sorted_by(i => least[i])
   var free = List<Size>.filled_by(expectation_count, j => j)
   var nearest = List<Size?>.filled(distances.size, none)
-  for i in turns {
-    invariant every j in free { j < expectation_count }
+  loop {
+    invariant nearest.size == distances.size
+      and is_settled(distances, nearest, free, expectation_count)
 
-    place = free.find_min_by(j => distances[i][j]) else break
-    nearest[i] = free.remove(place)
+    waiting = unpaired(nearest)
+    least = least_distance(distances, waiting, free) else return nearest
+    for done, i in waiting {
+      invariant nearest.size == distances.size
+        and is_settled(distances, nearest, free, expectation_count)
+      invariant every later in waiting[done..] { nearest[later] is none }
+      invariant every other in 0..nearest.size {
+        if nearest[other] is none {
+          every j in free { distances[other][j] >= least }
+        }
+      }
+
+      place = free.find_where(j => distances[i][j] == least) else continue
+      nearest[i] = free.remove(place)
+    }
+  }
+}
+
+fn least_distance(distances: [List<Int>], elements: [Size], expectations: [Size]) -> Int? {
+  claim every i in elements {
+    every j in expectations { result is some(least) and least <= distances[i][j] }
   }
 
-  nearest
+  elements.filter_map(i => expectations.map(j => distances[i][j]).min()).min()
+}
+
+// Only an element with no partner and a `free` expectation could still be nearer to each other.
+spec fn is_settled(distances: [List<Int>], nearest: [Size?], free: [Size], count: Int) -> Bool {
+  (every j in free { j < count and not nearest.has(some(j)) })
+    and free.all_distinct(j => j)
+    and shares_none(nearest)
+    and (every choice in nearest {
+      if choice is some(j) { j < count }
+    })
+    and every i in 0..nearest.size {
+      every j in 0..count {
+        (nearest[i] is none and free.has(j)) or has_as_near(distances, nearest, i, j)
+      }
+    }
+}
+
+spec fn shares_none(nearest: [Size?]) -> Bool {
+  every a in 0..nearest.size {
+    every b in 0..a { nearest[a] is none or nearest[a] != nearest[b] }
+  }
 }
 
 // Element `i` or expectation `j` has a partner that's as near as they are to each other.
@@ -255,6 +298,13 @@ fn failure_count(outcome: Outcome) -> Int {
 
 fn unpaired(partners: [Size?]) -> List<Size> {
   claim every place in result { place < partners.size and partners[place] is none }
+  claim every place in 0..partners.size {
+    if partners[place] is none { result.has(place) }
+  }
+
+  claim every i in 0..result.size {
+    every j in 0..i { result[j] < result[i] }
+  }
 
   var places = List<Size>()
   for place, partner in partners {

@@ -74,6 +74,13 @@ fn any_order(size: Size) {
   timed("any order, nothing in common", () => {
     in_any_order(numbers, numbers.map(n => -1 - n), equals).failures().size == 2 * size
   })
+
+  // All the elements are nearest to the same expectation, whichever are left.
+  timed("any order, all at different distances", () => {
+    few = numbers[..size / 10]
+    outcome = in_any_order(few, few, (_, n) => all_of(List.filled(n + 1, equals(0, 1))))
+    outcome.failures().size == few.size + few.sum(n => n + 1)
+  })
 }
 
 fn lining_up(size: Size) {
