@@ -116,7 +116,7 @@ pub proof fn every_and_some(actual: [Int], n: Int, accepted: Set<(Int, Int)>) {
 // These two have the claims about their verdicts on themselves.
 pub fn in_any_order_by_table(actual: [Int], expected: [Int], accepted: Set<(Int, Int)>) -> Outcome {
   // The sum is a count of failures, which would have to pass 2^63 to overflow.
-  claim never panics except ["deep recursion", prelude.Slice.sum]
+  claim never panics except [prelude.Slice.sum]
 
   in_any_order(actual, expected, (a, b) => looked_up(accepted, a, b))
 }
@@ -266,7 +266,7 @@ pub fn a_count_names_its_elements(parts: [Outcome], least: Int, most: Int) -> Ou
     }
   }
 
-  claim never panics except ["deep recursion"]
+  claim never panics
 
   outcome = has_matching(parts, least, most, itself)
   spec has_enough = passed_count(parts) >= least
@@ -470,7 +470,7 @@ spec fn is_first_refused(text: Str, offset: Int, allowed: Set<Char>) -> Bool {
 }
 
 pub fn explain(outcome: Outcome) -> (List<Failure>, Text, Text) {
-  claim never panics except ["deep recursion"]
+  claim never panics
 
   (negate(outcome).failures(), outcome.report(), outcome.description())
 }

@@ -1,5 +1,8 @@
 // Data that's as deep as rule 6 of NOTES.md allows.
-import matchers { Outcome, all_of, equals, field, in_order, negate }
+import matchers {
+  Outcome, all_of, at, check, equals, every_element, field, has_matching, in_any_order, in_order,
+  includes, includes_in_order, includes_run, lined_up, negate, some_element,
+}
 
 data Comment { author: Text, replies: List<Comment> }
 
@@ -26,4 +29,82 @@ test "a deep thread matches itself, and the denial of that fails" {
   outcome = same(comments, comments)
   expect outcome.passed
   expect not negate(outcome).passed
+}
+
+type Nesting =
+  | in_order
+  | lined_up
+  | in_any_order
+  | includes
+  | includes_in_order
+  | includes_run
+  | every_element
+  | some_element
+  | has_matching
+
+// Keeps only the verdict of each level, since some matchers copy the outcome of the one below.
+fn alike(a: Comment, b: Comment, nesting: Nesting) -> Outcome {
+  if a.replies.is_empty() { return equals(a.author, b.author) }
+  others = b.replies[..]
+  outcome = field(a, "replies", replies_of, replies => match nesting {
+    :in_order => in_order(replies, others, (x, y) => alike(x, y, nesting), show, show)
+    :lined_up => lined_up(replies, others, (x, y) => alike(x, y, nesting), show, show)
+    :in_any_order => in_any_order(replies, others, (x, y) => alike(x, y, nesting), show, show)
+    :includes => includes(replies, others, (x, y) => alike(x, y, nesting), show)
+    :includes_in_order => includes_in_order(replies, others, (x, y) => alike(x, y, nesting), show)
+    :includes_run => includes_run(replies, others, (x, y) => alike(x, y, nesting), show)
+    :every_element => every_element(replies, x => alike(x, others[0], nesting))
+    :some_element => some_element(replies, x => alike(x, others[0], nesting))
+    :has_matching => has_matching(replies, 1, 1, x => alike(x, others[0], nesting))
+  })
+
+  check(outcome.passed, "be alike", a.author)
+}
+
+test "every list matcher nests 50,000 deep" {
+  (nesting, last_author) = (each(Nesting.all), each("Ann", "Bo"))
+  expect alike(thread(50_000, last_author), thread(50_000), nesting).passed
+    == (last_author == "Ann")
+}
+
+type Wrapper = group | element | field | heading
+
+// One failed check, under more nodes than the stack could hold calls.
+fn deep_failure(wrapper: Wrapper) -> Outcome {
+  var outcome = check(false, "be last", "a leaf")
+  for _ in 0..1_000_000 {
+    outcome = match wrapper {
+      :group => all_of([outcome])
+      :element => every_element([0], _ => replace(edit outcome, all_of([])))
+      :field => at(:field("next"), outcome)
+      :heading => outcome.described_as("be fine")
+    }
+  }
+
+  outcome
+}
+
+test "an outcome of any depth can be denied" {
+  expect negate(deep_failure(each(Wrapper.all))).passed
+}
+
+test "an outcome of any depth can be counted as a leftover" {
+  outcome = deep_failure(each(Wrapper.all))
+  expect not in_any_order([1], [2], (_, _) => outcome).passed
+}
+
+test "an outcome of any depth can list its failures" {
+  expect deep_failure(each(Wrapper.all)).failures().map(failure => failure.found) == ["a leaf"]
+}
+
+// Each heading would add a line with a longer indent, which comes to a terabyte.
+test "an outcome of any depth can be reported" {
+  report = deep_failure(each(Wrapper.group, :element, :field)).report()
+  expect report.ends_with("expected to be last, found a leaf")
+}
+
+test "an outcome of any depth can be described" {
+  wrapper = each(Wrapper.all)
+  expect deep_failure(wrapper).description().count("should be last")
+    == if wrapper == :heading { 0 } else { 1 }
 }
