@@ -8,6 +8,7 @@ pub module
 import ./alignment { Difference, Grid, Search }
 import ./pairing { Pairing }
 
+part negation
 part failures
 part wording
 part values
@@ -51,7 +52,7 @@ pub table Joint | needs_all: Bool | phrase_if_empty: Str          | found_if_emp
 
 // There's no case for negation, which `negate` pushes down to the checks. So whatever reads a tree
 // can take each node's verdict at face value. A group is never empty, so every branch ends in a
-// check.
+// check. A tree may be deeper than the stack, so nothing here walks one by recursion.
 pub type Node =
   | check(Check)
   | group(Joint, List<Outcome>)
@@ -145,24 +146,6 @@ pub fn Outcome.or(take self, take other: Outcome) -> Outcome {
   @joined(:any_of, other)
 }
 
-// Passes if `outcome` fails, and fails if it passes.
-// allow(deep-input): a tree is only as deep as the caller's code has nested its matchers.
-pub fn negate(take outcome: Outcome) -> Outcome {
-  claim result.passed == not (old outcome).passed
-  claim are_opposites(old outcome, result)
-  claim terminates
-
-  passed = not outcome.passed
-  node: Node = match take outcome.node {
-    :check(leaf) => :check(Check { ..leaf, expectation: leaf.expectation.opposite() })
-    :group(joint, parts) => :group(opposite_joint(joint), negate_each(parts))
-    :at(step, inner) => :at(step, negate(inner))
-    :described(label, inner) => :described(label.opposite(), negate(inner))
-  }
-
-  Outcome { passed, node }
-}
-
 // Says that `outcome` is about a part of the value, which puts `step` at the start of its paths.
 pub fn at(take step: Step, take outcome: Outcome) -> Outcome {
   claim result.passed == (old outcome).passed
@@ -232,23 +215,13 @@ fn Outcome.into_parts(take self, joint: Joint) -> List<Outcome> {
   [self]
 }
 
-fn negate_each(take parts: List<Outcome>) -> List<Outcome> {
-  claim result.size == (old parts).size
-  claim every i, part in old parts { result[i].passed == not part.passed }
-  claim every i, part in old parts { are_opposites(part, result[i]) }
+// A walk over a tree ends, since this many nodes are left to visit.
+spec fn node_count(outcome: Outcome) -> Int {
+  claim result > 0
 
-  var negated = List<Outcome>()
-  for part in take parts { negated.push(negate(part)) }
-  negated
-}
-
-fn Expectation.opposite(take self) -> Expectation {
-  Expectation { is_negated: not @is_negated, phrase: take @phrase }
-}
-
-table opposite_joint(joint: Joint) -> Joint {
-  :all_of        => :any_of
-  :any_of        => :all_of
-  :every_element => :some_element
-  :some_element  => :every_element
+  match outcome.node {
+    :check(_) => 1
+    :group(_, parts) => 1 + parts.sum(part => node_count(part))
+    :at(_, inner) | :described(_, inner) => 1 + node_count(inner)
+  }
 }
