@@ -68,7 +68,6 @@ fn keep_if_large(edit largest: List<Kept>, take candidate: Kept) {
   largest.truncate(kept_count)
 }
 
-// This doesn't recurse, so that `includes` can't run out of stack.
 fn check_count(outcome: Outcome) -> Int {
   var count = 0, next: read Outcome = outcome, waiting = List<read Outcome>()
   loop {

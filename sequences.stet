@@ -223,6 +223,8 @@ fn nearest_pairs(distances: [List<Int>], expectation_count: Size) -> List<Size?>
     every j in 0..expectation_count { has_as_near(distances, result, i, j) }
   }
 
+  claim never panics
+
   var free = List<Size>.filled_by(expectation_count, j => j)
   var nearest = List<Size?>.filled(distances.size, none)
   loop {
@@ -230,6 +232,10 @@ fn nearest_pairs(distances: [List<Int>], expectation_count: Size) -> List<Size?>
       and is_settled(distances, nearest, free, expectation_count)
 
     waiting = unpaired(nearest)
+    prove every i in waiting {
+      i < distances.size and every j in free { j < distances[i].size }
+    }
+
     least = least_distance(distances, waiting, free) else return nearest
     for done, i in waiting {
       invariant nearest.size == distances.size
@@ -241,6 +247,7 @@ fn nearest_pairs(distances: [List<Int>], expectation_count: Size) -> List<Size?>
         }
       }
 
+      prove i < distances.size and every j in free { j < distances[i].size }
       place = free.find_where(j => distances[i][j] == least) else continue
       nearest[i] = free.remove(place)
     }
@@ -289,10 +296,31 @@ fn failure_count(outcome: Outcome) -> Int {
   claim result == blamed_count(outcome)
 
   if outcome.passed { return 0 }
-  match outcome.node {
-    :check(_) => 1
-    :group(_, parts) => parts.sum(failure_count)
-    :at(_, inner) | :described(_, inner) => failure_count(inner)
+  var count = 0, next: read Outcome = outcome, waiting = List<read Outcome>()
+  loop {
+    invariant not next.passed and every part in waiting { not part.passed }
+    invariant count + blamed_count(next) + waiting.sum(part => blamed_count(part))
+      == blamed_count(outcome)
+
+    match next.node {
+      :check(_) => count += 1
+      :group(_, parts) => {
+        spec before = waiting.sum(part => blamed_count(part))
+        for done, part in parts {
+          invariant every other in waiting { not other.passed }
+          invariant waiting.sum(other => blamed_count(other))
+            == before + parts[..done].sum(other => blamed_count(other))
+
+          if not part.passed { waiting.push(part) }
+        }
+      }
+      :at(_, inner) | :described(_, inner) => {
+        next = inner
+        continue
+      }
+    }
+
+    next = waiting.pop() else return count
   }
 }
 
