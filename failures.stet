@@ -28,47 +28,78 @@ pub fn Outcome.failures(self) -> List<Failure> {
 
   claim result.size == blamed_count(self)
 
+  if @passed { return [] }
+
+  // Steps are pushed onto one path and cut off it, since a copy at each level would take gigabytes
+  // for a deep tree.
   var path = List<Step>(), failures = List<Failure>()
-  @add_failures(edit path, edit failures)
+  var waiting: List<Visit> = [Visit { outcome: self, path_size: 0 }]
+  while waiting.pop() is some(Visit { outcome, path_size }) {
+    invariant are_along(waiting, path.size)
+    invariant failures.size + waiting.sum(visit => blamed_count(visit.outcome))
+      == blamed_count(self)
+    invariant every failure: Failure {
+      is_blamed(self, failure.path, failure.expected, failure.found)
+        == (failures.has(failure) or is_waiting(waiting, path, failure))
+    }
+
+    path.truncate(path_size)
+    match outcome.node {
+      :check(leaf) =>
+        failures.push(Failure { path: copy path, expected: leaf.expectation, found: leaf.found })
+      :group(_, parts) => add_failed(edit waiting, parts, path_size)
+      :at(step, inner) => {
+        path.push(step)
+        waiting.push(Visit { outcome: inner, path_size: path.size })
+      }
+      :described(_, inner) => waiting.push(Visit { outcome: inner, path_size })
+    }
+  }
+
   failures
 }
 
-// `path` leads to this outcome. The walks over a tree push and pop its steps, since a copy at each
-// level would take gigabytes for a deep one.
-fn Outcome.add_failures(self, edit path: List<Step>, edit failures: List<Failure>) {
-  claim path == old path
-  claim (old failures).is_prefix_of(failures) and (failures.size == (old failures).size) == @passed
-  claim every i in (old failures).size..failures.size { is_blamed_below(self, path, failures[i]) }
-  claim every failure: Failure {
-    if is_blamed_below(self, path, failure) { failures.has(failure) }
+// A failed node that a walk has yet to come to. The first `path_size` steps of the walk's path lead
+// to it.
+data Visit { outcome: read Outcome, path_size: Size }
+
+// The first part goes on last, so that it's taken first.
+fn add_failed(edit waiting: List<Visit>, parts: [Outcome], path_size: Size) {
+  from parts
+
+  claim (old waiting).is_prefix_of(waiting)
+  claim every i in (old waiting).size..waiting.size {
+    waiting[i].path_size == path_size
+      and not waiting[i].outcome.passed
+      and parts.has(waiting[i].outcome)
   }
 
-  claim failures.size == (old failures).size + blamed_count(self)
+  claim every part in parts {
+    part.passed or any i in (old waiting).size..waiting.size { waiting[i].outcome == part }
+  }
 
-  if @passed { return }
-  match @node {
-    :check(leaf) =>
-      failures.push(Failure { path: copy path, expected: leaf.expectation, found: leaf.found })
-    :group(_, parts) => for done, part in parts {
-      // Nothing has been added until a part fails.
-      invariant (failures.size == (old failures).size)
-        == every earlier in parts[..done] { earlier.passed }
+  claim waiting.sum(visit => blamed_count(visit.outcome))
+    == (old waiting).sum(visit => blamed_count(visit.outcome))
+      + parts.sum(part => blamed_count(part))
 
-      // No failure of an earlier part is left off.
-      invariant every failure: Failure {
-        every earlier in parts[..done] {
-          if is_blamed_below(earlier, path, failure) { failures.has(failure) }
-        }
-      }
+  for part in reverse parts {
+    if not part.passed { waiting.push(Visit { outcome: part, path_size }) }
+  }
+}
 
-      part.add_failures(edit path, edit failures)
-    }
-    :at(step, inner) => {
-      path.push(step)
-      inner.add_failures(edit path, edit failures)
-      _ = path.pop()
-    }
-    :described(_, inner) => inner.add_failures(edit path, edit failures)
+// Cutting the path back for one visit leaves those of the visits before it.
+spec fn are_along(waiting: [Visit], path_size: Int) -> Bool {
+  every i, visit in waiting {
+    not visit.outcome.passed
+      and visit.path_size <= path_size
+      and every earlier in 0..i { waiting[earlier].path_size <= visit.path_size }
+  }
+}
+
+spec fn is_waiting(waiting: [Visit], path: [Step], failure: Failure) -> Bool {
+  any visit in waiting {
+    visit.path_size <= path.size
+      and is_blamed_below(visit.outcome, path[..visit.path_size], failure)
   }
 }
 
