@@ -42,8 +42,7 @@ pub fn Outcome.report(self) -> Text {
 
   if @passed { return "passed: {@description()}" }
 
-  var report = Report {}
-  report.add(self, indent: "")
+  report = Report.of(self)
   proof breaks_between(report.lines)
   report.lines.join("\n")
 }
@@ -88,46 +87,74 @@ pub spec fn is_plain_text(text: [u8]) -> Bool {
 
 pub spec fn break_count(text: [u8]) -> Int { text.count(byte => byte == '\n') }
 
-// `path` leads to the outcome that's being added. `has_bullet` says that the next line begins an
-// alternative.
-type Report { path: List<Step> = [], lines: List<Text> = [], has_bullet: Bool = false }
+// `has_bullet` says that the next line begins an alternative.
+type Report { lines: List<Text> = [], has_bullet: Bool = false }
   claim every line in @lines { is_plain_line(line) and hides_nothing(line) }
 
-fn Report.add(edit self, outcome: Outcome, indent: Str) {
-  proved require is_plain_line(indent), hides_nothing(indent)
-
-  claim @lines.size == (old @lines).size + line_count(outcome)
-
-  if outcome.passed { return }
-  match outcome.node {
-    :check(leaf) => @add_line(indent, failure_line(@path, leaf.expectation, leaf.found))
-    :group(joint, parts) if joint.needs_all or parts.size == 1 => {
-      for part in parts { @add(part, indent) }
-    }
-    :group(_, alternatives) => {
-      @add_line(indent, about(@path, "expected at least one of these:"))
-      for alternative in alternatives {
-        @has_bullet = true
-        @add(alternative, "{indent}    ")
-      }
-    }
-    :at(step, inner) => {
-      @path.push(step)
-      @add(inner, indent)
-      _ = @path.pop()
-    }
-    :described(label, inner) => {
-      @add_line(indent, about(@path, "expected {label}:"))
-      @add(inner, "{indent}  ")
-    }
-  }
+// A node that a report has yet to come to. The first `path_size` steps of the path lead to it.
+data Unreported {
+  outcome: read Outcome,
+  path_size: Size,
+  indent: Int,
+  is_alternative: Bool = false,
 }
 
-fn Report.add_line(edit self, indent: Str, line: Str) {
-  proved require is_plain_line(indent), is_plain_line(line)
-  proved require hides_nothing(indent), hides_nothing(line)
+fn Report.of(whole: Outcome) -> Report {
+  claim result.lines.size == line_count(whole)
 
-  @lines.push(if @has_bullet { "{indent.trim_suffix("  ")}- {line}" } else { "{indent}{line}" })
+  var report = Report {}, path = List<Step>()
+  var waiting: List<Unreported> = [Unreported { outcome: whole, path_size: 0, indent: 0 }]
+  while waiting.pop() is some(Unreported { outcome, path_size, indent, is_alternative }) {
+    invariant report.lines.size + lines_left(waiting) == line_count(whole)
+    invariant every next in waiting { 0 <= next.indent <= 4 * report.lines.size }
+
+    if outcome.passed { continue }
+    path.truncate(path_size)
+    if is_alternative { report.has_bullet = true }
+    match outcome.node {
+      :check(leaf) => report.add_line(indent, failure_line(path, leaf.expectation, leaf.found))
+      :group(joint, parts) => {
+        is_choice = not joint.needs_all and parts.size > 1
+        if is_choice {
+          report.add_line(indent, about(path, "expected at least one of these:"))
+        }
+
+        inner_indent = if is_choice { indent + 4 } else { indent }
+        spec before = lines_left(waiting)
+        for done, part in reverse parts {
+          invariant lines_left(waiting) == before + parts[done..].sum(later => line_count(later))
+          invariant every next in waiting { 0 <= next.indent <= 4 * report.lines.size }
+
+          if part.passed { continue }
+          waiting.push(Unreported {
+            outcome: part,
+            path_size,
+            indent: inner_indent,
+            is_alternative: is_choice,
+          })
+        }
+      }
+      :at(step, inner) => {
+        path.push(step)
+        waiting.push(Unreported { outcome: inner, path_size: path.size, indent })
+      }
+      :described(label, inner) => {
+        report.add_line(indent, about(path, "expected {label}:"))
+        waiting.push(Unreported { outcome: inner, path_size, indent: indent + 2 })
+      }
+    }
+  }
+
+  report
+}
+
+spec fn lines_left(waiting: [Unreported]) -> Int { waiting.sum(next => line_count(next.outcome)) }
+
+fn Report.add_line(edit self, indent: Size, line: Str) {
+  proved require is_plain_line(line), hides_nothing(line)
+
+  spaces = " ".repeat(indent)
+  @lines.push(if @has_bullet { "{spaces.trim_suffix("  ")}- {line}" } else { "{spaces}{line}" })
   @has_bullet = false
 }
 
