@@ -52,9 +52,7 @@ pub fn Outcome.report(self) -> Text {
 pub fn Outcome.description(self) -> Text {
   claim is_plain_line(result) and hides_nothing(result)
 
-  var path = List<Step>(), pieces = List<Text>()
-  describe(self, edit path, edit pieces, is_nested: false)
-  printable(pieces.join(""))
+  printable(describe(self))
 }
 
 // A failed check has a line, and so does the heading of a failed choice or of a phrase of your own.
@@ -158,84 +156,158 @@ fn Report.add_line(edit self, indent: Size, line: Str) {
   @has_bullet = false
 }
 
-// Adds to `pieces`, which are joined only at the end, since otherwise each level of a tree would
-// copy all the words below it. A nested group is put in parentheses, so that "and" and "or" can't
-// be misread.
-fn describe(outcome: Outcome, edit path: List<Step>, edit pieces: List<Text>, is_nested: Bool) {
-  claim pieces.size >= (old pieces).size
+// A description that's being written. `pieces` are joined only at the end, since otherwise each
+// level of a tree would copy all the words below it. `groups` are those around the next node.
+// Inside an element, only the path from `path_start` on is named.
+type Description {
+  pieces: List<Text> = [],
+  path: List<Step> = [],
+  path_start: Size = 0,
+  groups: List<DescribedGroup> = [],
+  asked: List<Asked> = [],
+}
+  claim @path_start <= @path.size and are_in_order(@asked, @pieces.size)
+  claim are_nested(@groups, @path.size, @asked.size)
 
-  match outcome.node {
-    :check(Check { expectation, .. }) | :described(expectation, _) =>
-      pieces.push(should(path, expectation))
-    :group(:all_of | :any_of, [only]) => describe(only, edit path, edit pieces, is_nested)
-    :group(joint, parts) => {
-      if is_nested { pieces.push("(") }
-      match joint {
-        :all_of | :any_of => for i, part in parts {
-          if i > 0 { pieces.push(conjunction(joint)) }
-          describe(part, edit path, edit pieces, is_nested: true)
-        }
-        :every_element | :some_element => describe_elements(joint, parts, path, edit pieces)
+// `begun` counts the parts that have been begun. The path to the group is from `path_start` to
+// `path_end`, and its elements are in `asked` from `first_asked` on.
+data DescribedGroup {
+  joint: Joint,
+  parts: [Outcome],
+  begun: Size = 0,
+  path_start: Size,
+  path_end: Size,
+  first_asked: Size,
+}
+
+// What was asked of the element at `step` is in the pieces from `heading` to that of the next. Each
+// element is described only once, since doing that twice would double the work at every level of a
+// tree. So its heading is left empty until all of them can be compared.
+data Asked { step: Step, heading: Size }
+
+// A nested group is put in parentheses, so that "and" and "or" can't be misread.
+fn describe(outcome: Outcome) -> Text {
+  var description = Description {}, next: read Outcome = outcome
+  loop {
+    description.begin(next)
+    while description.end_group() {}
+    next = description.next_part() else return description.pieces.join("")
+  }
+}
+
+// Adds the words of a single check, or else opens a group.
+fn Description.begin(edit self, outcome: Outcome) {
+  from outcome
+
+  var next: read Outcome = outcome
+  loop {
+    match next.node {
+      :check(Check { expectation, .. }) | :described(expectation, _) =>
+        return @pieces.push(should(@path[@path_start..], expectation))
+      :group(:all_of | :any_of, [only]) => next = only
+      :group(joint, parts) => {
+        if not @groups.is_empty() { @pieces.push("(") }
+        return @groups.push(DescribedGroup {
+          joint,
+          parts,
+          path_start: @path_start,
+          path_end: @path.size,
+          first_asked: @asked.size,
+        })
       }
-
-      if is_nested { pieces.push(")") }
-    }
-    // A position is where something was found, and no part of what was expected.
-    :at(:position(_), inner) => describe(inner, edit path, edit pieces, is_nested)
-    :at(step, inner) => {
-      path.push(step)
-      describe(inner, edit path, edit pieces, is_nested)
-      _ = path.pop()
+      // A position is where something was found, and no part of what was expected.
+      :at(:position(_), inner) => next = inner
+      :at(step, inner) => {
+        @path.push(step)
+        next = inner
+      }
     }
   }
 }
 
-// What was asked of the element at `step` is in the pieces after `heading` and before `end`.
-data Asked { step: Step, heading: Size, end: Size } where heading < end
+// Closes the innermost group if it has no more parts, and says whether it did.
+fn Description.end_group(edit self) -> Bool {
+  claim result
+    or @groups.last() is none
+    or @groups.last() is some(group) and group.begun < group.parts.size
 
-// Each element is described only once, since doing that twice would double the work at every level
-// of a tree. So its heading is left empty until all of them can be compared.
-fn describe_elements(joint: Joint, elements: [Outcome], path: [Step], edit pieces: List<Text>) {
-  proved require elements.size > 0, every element in elements { element.node is :at(_, _) }
-
-  claim pieces.size >= (old pieces).size
-
-  var asked = List<Asked>()
-  for element in elements {
-    invariant every done in asked {
-      (old pieces).size <= done.heading and done.end <= pieces.size
-    }
-
-    :at(step, inner) = element.node else panic("an element's outcome begins with its index or key")
-    heading = pieces.size
-    pieces.push("")
-    var inner_path = List<Step>()
-    describe(inner, edit inner_path, edit pieces, is_nested: true)
-    asked.push(Asked { step, heading, end: pieces.size })
+  if not (@groups.last() is some(last) and last.begun == last.parts.size) { return false }
+  group = @groups.remove(@groups.size - 1)
+  if group.joint is :every_element | :some_element {
+    asked = @asked.split_off(group.first_asked)
+    add_headings(group.joint, asked, @path[group.path_start..group.path_end], edit @pieces)
   }
 
-  add_headings(joint, asked, path, edit pieces)
+  if not @groups.is_empty() { @pieces.push(")") }
+  true
+}
+
+// Moves on to the innermost group's next part, and returns what's to be described of it.
+fn Description.next_part(edit self) -> read Outcome? {
+  edit group = try @groups.last()
+  part = group.parts[group.begun]
+  group.begun += 1
+  @path.truncate(group.path_end)
+  if group.joint is :all_of | :any_of {
+    @path_start = group.path_start
+    if group.begun > 1 { @pieces.push(conjunction(group.joint)) }
+    return part
+  }
+
+  :at(step, inner) = part.node else panic("an element's outcome begins with its index or key")
+  @path_start = group.path_end
+  @asked.push(Asked { step, heading: @pieces.size })
+  @pieces.push("")
+  inner
 }
 
 // Says once what was asked of the elements, unless that differs from one to the next, as it may
 // when a matcher branches on what it finds.
 fn add_headings(joint: Joint, asked: [Asked], path: [Step], edit pieces: List<Text>) {
-  first = asked[0]
-  words = pieces[first.heading..first.end]
-  if asked[1..].all(other => pieces[other.heading..other.end] == words) {
+  first = asked[0].heading
+  words = words_for(0, asked, pieces)
+  if every i in 1..asked.size { words_for(i, asked, pieces) == words } {
     scope = if joint.needs_all { "every element" } else { "some element" }
     owner = if path.is_empty() { "" } else { " of {path_text(path)}" }
-    pieces[first.heading] = "for {scope}{owner}, "
-    pieces.truncate(first.end)
+    pieces.truncate(first + words.size)
+    pieces[first] = "for {scope}{owner}, "
     return
   }
 
-  for i, Asked { step, heading, .. } in asked {
+  for i, Asked { step, heading } in asked {
     closing = if i > 0 { "){conjunction(joint)}" } else { "" }
     pieces[heading] = "{closing}(for {path_text(path + [step])}, "
   }
 
   pieces.push(")")
+}
+
+fn words_for(i: Size, asked: [Asked], pieces: [Text]) -> [Text] {
+  pieces[asked[i].heading..(asked.get(i + 1)?.heading else pieces.size)]
+}
+
+spec fn are_in_order(asked: [Asked], piece_count: Int) -> Bool {
+  every i, element in asked {
+    element.heading < piece_count
+      and every earlier in 0..i { asked[earlier].heading < element.heading }
+  }
+}
+
+// Each group's share of the path and of `asked` comes before those of the groups inside it.
+spec fn are_nested(groups: [DescribedGroup], path_size: Int, asked_count: Int) -> Bool {
+  every i, group in groups {
+    group.begun <= group.parts.size
+      and group.parts.size > 0
+      and (group.joint is :all_of | :any_of or every part in group.parts { part.node is :at(_, _) })
+      and group.path_start <= group.path_end
+      and group.comes_before(path_size, asked_count)
+      and every inner in groups[i + 1..] { group.comes_before(inner.path_end, inner.first_asked) }
+  }
+}
+
+spec fn DescribedGroup.comes_before(self, path_size: Int, asked_count: Int) -> Bool {
+  @path_end <= path_size
+    and @first_asked + (if @joint is :all_of | :any_of { 0 } else { @begun }) <= asked_count
 }
 
 fn conjunction(joint: Joint) -> Str {
