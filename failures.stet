@@ -35,6 +35,7 @@ pub fn Outcome.failures(self) -> List<Failure> {
   var path = List<Step>(), failures = List<Failure>()
   var waiting: List<Visit> = [Visit { outcome: self, path_size: 0 }]
   while waiting.pop() is some(Visit { outcome, path_size }) {
+    decreases waiting.sum(visit => node_count(visit.outcome))
     invariant are_along(waiting, path.size)
     invariant failures.size + waiting.sum(visit => blamed_count(visit.outcome))
       == blamed_count(self)
@@ -81,6 +82,8 @@ fn add_failed(edit waiting: List<Visit>, parts: [Outcome], path_size: Size) {
   claim waiting.sum(visit => blamed_count(visit.outcome))
     == (old waiting).sum(visit => blamed_count(visit.outcome))
       + parts.sum(part => blamed_count(part))
+  claim waiting.sum(visit => node_count(visit.outcome))
+    <= (old waiting).sum(visit => node_count(visit.outcome)) + parts.sum(part => node_count(part))
 
   for part in reverse parts {
     if not part.passed { waiting.push(Visit { outcome: part, path_size }) }

@@ -471,6 +471,7 @@ spec fn is_first_refused(text: Str, offset: Int, allowed: Set<Char>) -> Bool {
 
 pub fn explain(outcome: Outcome) -> (List<Failure>, Text, Text) {
   claim never panics
+  claim terminates
 
   (negate(outcome).failures(), outcome.report(), outcome.description())
 }

@@ -103,6 +103,7 @@ fn Report.of(whole: Outcome) -> Report {
   var report = Report {}, path = List<Step>()
   var waiting: List<Unreported> = [Unreported { outcome: whole, path_size: 0, indent: 0 }]
   while waiting.pop() is some(Unreported { outcome, path_size, indent, is_alternative }) {
+    decreases nodes_left(waiting)
     invariant report.lines.size + lines_left(waiting) == line_count(whole)
     invariant every next in waiting { 0 <= next.indent <= 4 * report.lines.size }
 
@@ -118,9 +119,12 @@ fn Report.of(whole: Outcome) -> Report {
         }
 
         inner_indent = if is_choice { indent + 4 } else { indent }
-        spec before = lines_left(waiting)
+        spec before = waiting
         for done, part in reverse parts {
-          invariant lines_left(waiting) == before + parts[done..].sum(later => line_count(later))
+          invariant lines_left(waiting)
+            == lines_left(before) + parts[done..].sum(later => line_count(later))
+          invariant nodes_left(waiting)
+            <= nodes_left(before) + parts[done..].sum(later => node_count(later))
           invariant every next in waiting { 0 <= next.indent <= 4 * report.lines.size }
 
           if part.passed { continue }
@@ -147,6 +151,7 @@ fn Report.of(whole: Outcome) -> Report {
 }
 
 spec fn lines_left(waiting: [Unreported]) -> Int { waiting.sum(next => line_count(next.outcome)) }
+spec fn nodes_left(waiting: [Unreported]) -> Int { waiting.sum(next => node_count(next.outcome)) }
 
 fn Report.add_line(edit self, indent: Size, line: Str) {
   proved require is_plain_line(line), hides_nothing(line)
@@ -189,8 +194,15 @@ data Asked { step: Step, heading: Size }
 fn describe(outcome: Outcome) -> Text {
   var description = Description {}, next: read Outcome = outcome
   loop {
+    decreases node_count(next) + description.nodes_left()
+
     description.begin(next)
-    while description.end_group() {}
+    spec left = description.nodes_left()
+    while description.end_group() {
+      decreases description.groups.size
+      invariant description.nodes_left() == left
+    }
+
     next = description.next_part() else return description.pieces.join("")
   }
 }
@@ -199,8 +211,13 @@ fn describe(outcome: Outcome) -> Text {
 fn Description.begin(edit self, outcome: Outcome) {
   from outcome
 
+  claim @nodes_left() < (old self).nodes_left() + node_count(outcome)
+
   var next: read Outcome = outcome
   loop {
+    decreases node_count(next)
+    invariant node_count(next) <= node_count(outcome)
+
     match next.node {
       :check(Check { expectation, .. }) | :described(expectation, _) =>
         return @pieces.push(should(@path[@path_start..], expectation))
@@ -227,6 +244,8 @@ fn Description.begin(edit self, outcome: Outcome) {
 
 // Closes the innermost group if it has no more parts, and says whether it did.
 fn Description.end_group(edit self) -> Bool {
+  claim @nodes_left() == (old self).nodes_left()
+  claim if result { @groups.size < (old @groups).size }
   claim result
     or @groups.last() is none
     or @groups.last() is some(group) and group.begun < group.parts.size
@@ -244,6 +263,8 @@ fn Description.end_group(edit self) -> Bool {
 
 // Moves on to the innermost group's next part, and returns what's to be described of it.
 fn Description.next_part(edit self) -> read Outcome? {
+  claim if result is some(next) { node_count(next) + @nodes_left() <= (old self).nodes_left() }
+
   edit group = try @groups.last()
   part = group.parts[group.begun]
   group.begun += 1
@@ -284,6 +305,14 @@ fn add_headings(joint: Joint, asked: [Asked], path: [Step], edit pieces: List<Te
 
 fn words_for(i: Size, asked: [Asked], pieces: [Text]) -> [Text] {
   pieces[asked[i].heading..(asked.get(i + 1)?.heading else pieces.size)]
+}
+
+spec fn Description.nodes_left(self) -> Int {
+  claim result >= 0
+
+  @groups.sum(
+    group => group.parts[min(group.begun, group.parts.size)..].sum(part => node_count(part))
+  )
 }
 
 spec fn are_in_order(asked: [Asked], piece_count: Int) -> Bool {
