@@ -27,6 +27,8 @@ pub fn Outcome.failures(self) -> List<Failure> {
   }
 
   claim result.size == blamed_count(self)
+  claim never panics
+  claim terminates
 
   if @passed { return [] }
 

@@ -5,13 +5,14 @@ part of matchers
 // A node that's been negated, but is waiting for what's below it.
 type Opened = at(Step) | described(Expectation) | group(OpenGroup)
 
-// `rest` has the parts that are still to be negated, with the next one last.
-data OpenGroup { passed: Bool, joint: Joint, rest: List<Outcome>, negated: List<Outcome> = [] }
+// The first `negated` of the parts have been, and the one after those has been taken out.
+data OpenGroup { passed: Bool, joint: Joint, parts: List<Outcome>, negated: Size = 0 }
 
 // Passes if `outcome` fails, and fails if it passes.
 pub fn negate(take outcome: Outcome) -> Outcome {
   claim result.passed == not (old outcome).passed
   claim are_opposites(old outcome, result)
+  claim never panics
   claim terminates
 
   var above = List<Opened>(), next = outcome
@@ -36,11 +37,8 @@ pub fn negate(take outcome: Outcome) -> Outcome {
         next = inner
       }
       :group(joint, parts) => {
-        var open = OpenGroup { passed, joint: opposite_joint(joint), rest: parts }
-        spec count = open.rest.sum(part => node_count(part))
-        open.rest.reverse()
-        prove open.rest.sum(part => node_count(part)) == count
-        next = open.rest.pop() else panic("a group is never empty")
+        var open = OpenGroup { passed, joint: opposite_joint(joint), parts }
+        next = open.parts.remove(0)
         above.push(:group(open))
       }
       :check(leaf) => {
@@ -68,14 +66,22 @@ pub fn negate(take outcome: Outcome) -> Outcome {
             }
             :group(taken) => {
               var open = taken
-              open.negated.push(done)
-              if open.rest.pop() is some(part) {
-                next = part
+              if open.negated < open.parts.size {
+                next = replace(edit open.parts[open.negated], done)
+                open.negated += 1
                 above.push(:group(open))
                 break
               }
 
-              done = Outcome { passed: open.passed, node: :group(open.joint, take open.negated) }
+              open.parts.push(done)
+
+              // Each part is under a step if its original was, as a group of elements needs.
+              prove originals[above.size].node is :group(_, parts) and every i, part in open.parts {
+                is_denial(parts[i], part)
+                  and (part.node is :at(_, _)) == (parts[i].node is :at(_, _))
+              }
+
+              done = Outcome { passed: open.passed, node: :group(open.joint, take open.parts) }
             }
           }
         }
@@ -128,15 +134,20 @@ spec fn is_opened(opened: Opened, original: Outcome, below: Outcome) -> Bool {
     :group(open) => original.node is :group(joint, parts)
       and open.passed != original.passed
       and open.joint == opposite_joint(joint)
-      and parts.size == open.rest.size + 1 + open.negated.size
-      and (every i, denial in open.negated { is_denial(parts[i], denial) })
-      and below == parts[open.negated.size]
-      and every i, part in open.rest { part == parts[parts.size - 1 - i] }
+      and open.negated <= open.parts.size
+      and parts.size == open.parts.size + 1
+      and (every i in 0..open.negated { is_denial(parts[i], open.parts[i]) })
+      and below == parts[open.negated]
+      and every i in open.negated..open.parts.size { open.parts[i] == parts[i + 1] }
   }
 }
 
 spec fn unopened_count(opened: Opened) -> Int {
   claim result >= 0
 
-  if opened is :group(open) { open.rest.sum(part => node_count(part)) } else { 0 }
+  if opened is :group(open) and open.negated <= open.parts.size {
+    open.parts[open.negated..].sum(part => node_count(part))
+  } else {
+    0
+  }
 }

@@ -76,6 +76,7 @@ proof fn blame_of_opposite(a: Outcome, b: Outcome, path: [Step], denial: Expecta
 }
 
 pub proof fn de_morgan(parts: List<Outcome>, denials: List<Outcome>) {
+  require every part in parts { negate(part) returns _ }
   require denials.size == parts.size, every i, part in parts { denials[i] == negate(part) }
 
   claim negate(all_of(parts)).passed == any_of(denials).passed
