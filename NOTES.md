@@ -9,7 +9,7 @@
 3. Each reason names the field, element or text position at fault, with what was expected and what was found. A check that passed is never blamed.
 4. When a negated check fails, the report names what matched and shouldn't have.
 5. If the elements can be paired with the expectations in any order, they match. If they can't, they don't, and no element is ever used twice.
-6. The data that's being checked can't crash a matcher, or forge a line of its report. This needn't hold beyond a depth of 50,000 levels. Each change between `and` and `or` in a chain adds a level.
+6. The data that's being checked can't crash a matcher, or forge a line of its report. This needn't hold beyond a depth of 50,000 levels, or 250 as JavaScript or Wasm. A level is one step into nested data, such as from a comment to a reply: one call of the caller's matcher, through a field or a case and at most one list or map. It isn't a node of the result tree. An outcome of any depth can be denied and read, if memory allows.
 7. No report, description or printed failure has a raw U+00A0, U+00AD, U+2000 to U+200B, U+202F, U+2060 or U+FEFF.
 8. Every reason for a denied `includes` that has expectations lies in an element that matched. The same goes for `includes_in_order` and `includes_run`.
 9. A report of `lined_up`, within its limit of 100 differences, is a shortest repair. Removing the extra elements, supplying the missing ones and correcting the failed pairs makes the list match, and no fewer such changes would.

@@ -97,7 +97,9 @@ A description may change with the data, since it covers only the checks that ran
 
 Reports, descriptions and printed failures escape control characters, marks that change the direction of text, and some that are hard to see: U+00A0, U+00AD, U+2000 to U+200B, U+202F, U+2060 and U+FEFF. So a byte order mark shows as `found "\u{feff}id"`. Different texts can still look alike, since joiners, variation selectors, combining accents and look-alike letters print as they are.
 
-An outcome keeps the words of every check, even one that passed, so a million elements take about 0.1 s. `in_any_order` and `includes` compare every pair, which for 2,000 numbers takes about 0.2 s, and for 10,000 from 5 to 10 s. Trees are walked by recursion, which is tested to a depth of 50,000, and can run out of stack at twice that. Each change between `and` and `or` in a chain adds a level. A report indents each level of failed alternatives, so at that depth it can take gigabytes.
+An outcome keeps the words of every check, even one that passed, so a million elements take about 0.1 s. `in_any_order` and `includes` compare every pair, which for 2,000 numbers takes about 0.2 s, and for 10,000 from 5 to 10 s.
+
+**Data may be nested 50,000 levels deep,** whether your program is run, tested or built for a machine, with the 64 MiB of stack that Stet gives it. **As JavaScript or Wasm, the limit is 250,** which is tested in Node. A level is one step into the data, as from a comment to a reply: one call of your matcher, through a field or a case and at most one list or map. Each further list or map on the way is another level. The limit comes from your matcher calling itself, so it doesn't apply to the outcome. Denying and reading one take no more stack however deep it is, though comparing two by `==` does. A report indents each level of headings and alternatives, and each failure has its whole path, so at that depth they can take many gigabytes.
 
 If neither list has more than 100 elements, `in_any_order` and `includes` compare each pair just once, so you can nest them whatever your matcher does with the inner outcome. For that, `in_any_order` holds the outcomes of all the pairs until it returns, and `includes` those that passed. That's 2 GB if 100 elements are paired in any order by a matcher that makes 1,000 checks. It helps to keep outcomes small, as by showing a folder's name and not its whole tree.
 
@@ -129,6 +131,6 @@ Reasons and paths are proved as `failures()` returns them. That `report()` print
 - **Text.** `equals_text`, `starts_with`, `ends_with`, `contains` and `has_only` give the right verdict, and a failure that points into the text has its offset's line and column. A failed `has_only` points to the first character that isn't allowed. A failed `contains` has a position exactly when the first 60 bytes of the text sought occur, and it's just after the earliest place of the longest beginning that does. That the two excerpts then differ is only tested. A denied `contains` points to the first occurrence, and a denied `starts_with` or `ends_with` to where the match begins. A failed `equals_text` or `starts_with` points to the end of the shorter text, or at most 3 bytes before the first byte that differs. Exactly which character those two, `ends_with` and `is_blank` blame is only tested.
 - **No forged lines.** The number of lines in a report follows from the tree's shape, whatever text is in it. Apart from its line breaks, it has no ASCII control character, and nor does a description or a printed failure. Escaping Unicode's other control characters and line separators, such as U+2028, is only tested.
 - **Unseen characters.** None of the hard-to-see characters that are listed above is ever raw in a report, a description or a printed failure. That an escape takes its place, how that's spelled, and that other characters print as they are, is only tested.
-- **No panics.** The text matchers, `in_order`, `includes` and `includes_in_order` don't panic. Nor do `in_any_order`, `has_matching`, `negate`, `failures()`, `report()` and `description()`, unless a tree is too deep for the stack, `has_matching` is given a negative count, or `in_any_order` counts 2^63 failures. `in_any_order` and `includes` are proved for the lists and matchers under "Any order". This leaves out `lined_up`, `includes_run` and the other matchers, your own functions, and running out of memory.
+- **No panics.** The text matchers, `in_order`, `includes`, `includes_in_order`, `negate`, `failures()`, `report()` and `description()` don't panic, however deep an outcome is. Nor does `has_matching`, unless it's given a negative count, or `in_any_order`, unless it counts 2^63 failures. `in_any_order` and `includes` are proved for the lists and matchers under "Any order". This leaves out `lined_up`, `includes_run` and the other matchers, your own functions, and running out of memory. So the limits on depth, which are about a matcher that calls itself, are only tested.
 
 The rest is only tested: the verdicts of `close_to`, `is_blank` and comparisons of other types, the words of every check, report and description, how long anything takes, how often a pair is compared, and that the other matchers don't panic. tests/nested.tests nests the real matchers in one another on generated data, denied and not. It follows each failure's path through the data, and compares the whole list of failures with a plain model's, unless a list could be paired in several ways.

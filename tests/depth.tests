@@ -31,6 +31,10 @@ test "a deep thread matches itself, and the denial of that fails" {
   expect not negate(outcome).passed
 }
 
+test "a deep thread can be compared and shown whole" {
+  expect not equals(thread(50_000, "Bo"), thread(50_000)).passed
+}
+
 type Nesting =
   | in_order
   | lined_up
@@ -65,6 +69,16 @@ test "every list matcher nests 50,000 deep" {
   (nesting, last_author) = (each(Nesting.all), each("Ann", "Bo"))
   expect alike(thread(50_000, last_author), thread(50_000), nesting).passed
     == (last_author == "Ann")
+}
+
+// It compares shifted pairs from deeper in the stack than those in place.
+test "lined_up nests 50,000 deep with an extra element at every level" {
+  var shifted = thread(1)
+  for _ in 1..50_000 {
+    shifted = Comment { author: "Ann", replies: [thread(1, "Bo"), shifted] }
+  }
+
+  expect not alike(shifted, thread(50_000), :lined_up).passed
 }
 
 type Wrapper = group | element | field | heading
@@ -107,4 +121,13 @@ test "an outcome of any depth can be described" {
   wrapper = each(Wrapper.all)
   expect deep_failure(wrapper).description().count("should be last")
     == if wrapper == :heading { 0 } else { 1 }
+}
+
+// test/builds.sh runs this as JavaScript and as Wasm.
+test "a browser's limit of 250 levels holds" {
+  (comments, other) = (thread(250), thread(250, "Bo"))
+  expect not alike(other, comments, each(Nesting.all)).passed
+  expect same(other, comments).failures().size == 1
+  expect negate(same(comments, comments)).report().count("author") == 250
+  expect not equals(other, comments).passed
 }
