@@ -307,7 +307,6 @@ fn failure_count(outcome: Outcome) -> Int {
       :group(_, parts) => {
         spec before = waiting.sum(part => blamed_count(part))
         for done, part in parts {
-          invariant every other in waiting { not other.passed }
           invariant waiting.sum(other => blamed_count(other))
             == before + parts[..done].sum(other => blamed_count(other))
 

@@ -92,13 +92,11 @@ fn longest_beginning(text: Str, part: Str) -> (Size, Size)? {
   loop {
     decreases part.size - size
     invariant part.is_boundary(size) and is_first_at(text, part[..size], start)
-    invariant text.is_boundary(start) and text.is_boundary(start + size)
 
     size += text[start + size..].common_prefix(part[size..]).size
     var rest = part[size..]
     if rest.next_char() is none { return (start, size) }
     longer = part.size - rest.size
-    prove every between in size + 1..longer { not part.is_boundary(between) }
     proof lies_no_earlier(text, part, start, size, longer)
     start += text[start..].find_bytes(part[..longer]) else return (start, size)
     size = longer

@@ -197,11 +197,7 @@ fn describe(outcome: Outcome) -> Text {
     decreases node_count(next) + description.nodes_left()
 
     description.begin(next)
-    spec left = description.nodes_left()
-    while description.end_group() {
-      decreases description.groups.size
-      invariant description.nodes_left() == left
-    }
+    while description.end_group() { decreases description.groups.size }
 
     next = description.next_part() else return description.pieces.join("")
   }
