@@ -113,7 +113,7 @@ With a longer list, only the four largest outcomes are kept for each expectation
 ## What's proved
 The proofs assume the claims of Stet's own library. Apart from "No panics", they're about calls that return. A generic matcher is proved for the types that proved.stet gives it. The matcher that you pass to it may return any outcome, but has to give the same one for the same value. So the proofs don't cover one that remembers earlier elements.
 
-Your own program needn't prove anything about its matchers. test/importers.sh releases programs whose matchers call themselves through each of these.
+To be released, your own program needn't prove anything about its matchers, even one that calls itself. That's only tested, by test/importers.sh.
 
 Reasons and paths are proved as `failures()` returns them. That `report()` prints those same reasons and paths is only tested.
 
@@ -128,7 +128,7 @@ Reasons and paths are proved as `failures()` returns them. That `report()` print
 - **Denying that a list includes something.** A denied `includes`, `includes_in_order` or `includes_run` that has expectations names only what matched, under the index of an element that met one of them. Which of those elements it names is only tested.
 - **Counts.** `has_matching` passes exactly when the number of matching elements is within the two counts, whatever their order. If too few match, its failures are exactly those of the other elements. If too many do, or it passes and is denied, they're exactly those of denying each element that matches. Each is under its element's index, and if there's no such element, the failure is at the list's path. The order of the failures, that they aren't listed as alternatives, and that each element is checked once are only tested.
 - **Values.** `is_case`, `absent`, `has_size` and `is_empty` give the right verdict, and on Ints so do `equals`, `satisfies`, `between`, `less_than`, `at_most`, `at_least` and `greater_than`. Comparing by a function of your own is only tested.
-- **Text.** `equals_text`, `starts_with`, `ends_with`, `contains` and `has_only` give the right verdict, and a failure that points into the text has its offset's line and column. A failed `has_only` points to the first character that isn't allowed. A failed `contains` has a position exactly when the first 60 bytes of the text sought occur, and it's just after the earliest place of the longest beginning that does. That the two excerpts then differ is only tested. A denied `contains` points to the first occurrence, and a denied `starts_with` or `ends_with` to where the match begins. A failed `equals_text` or `starts_with` points to the end of the shorter text, or at most 3 bytes before the first byte that differs. Exactly which character those two, `ends_with` and `is_blank` blame is only tested.
+- **Text.** `equals_text`, `starts_with`, `ends_with`, `contains` and `has_only` give the right verdict, and a failure that points into the text has its offset's line and column. A failed `has_only` points to the first character that isn't allowed. A failed `contains` has a position exactly when the whole characters in the first 60 bytes of the text sought occur. It then points just after the longest beginning that does, at its earliest place. That the two excerpts then differ is only tested. A denied `contains` points to the first occurrence, and a denied `starts_with` or `ends_with` to where the match begins. A failed `equals_text` or `starts_with` points to the end of the shorter text, or at most 3 bytes before the first byte that differs. Exactly which character those two, `ends_with` and `is_blank` blame is only tested.
 - **No forged lines.** The number of lines in a report follows from the tree's shape, whatever text is in it. Apart from its line breaks, it has no ASCII control character, and nor does a description or a printed failure. Escaping Unicode's other control characters and line separators, such as U+2028, is only tested.
 - **Unseen characters.** None of the hard-to-see characters that are listed above is ever raw in a report, a description or a printed failure. That an escape takes its place, how that's spelled, and that other characters print as they are, is only tested.
 - **No panics.** The text matchers, `in_order`, `includes`, `includes_in_order`, `negate`, `failures()`, `report()` and `description()` don't panic, however deep an outcome is. Nor does `has_matching`, unless it's given a negative count, or `in_any_order`, unless it counts 2^63 failures. `in_any_order` and `includes` are proved for the lists and matchers under "Any order". This leaves out `lined_up`, `includes_run` and the other matchers, your own functions, and running out of memory. So the limits on depth, which are about a matcher that calls itself, are only tested.
