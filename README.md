@@ -72,13 +72,13 @@ expected to match [1, 2, 3, 4, 5] in order:
 A pair that fails, an extra element and a missing one are each one difference. **The limit is 100 differences.** If every way to line the lists up has more, `lined_up` gives the failures of `in_order`.
 
 ## Counting the elements that match
-`has_matching` passes if the number of elements that match is from `least` to `most`, both included. Neither may be negative. Under the field `addresses`, `has_matching(addresses, 1, 1, is_home)` might report:
+`has_matching` passes if the number of elements that match is from `least` to `most`, both included. A negative count is a mistake, and panics. Under the field `addresses`, `has_matching(addresses, 1, 1, is_home)` might report:
 ```text
 addresses: expected to have exactly 1 matching element:
   addresses[0].kind: expected not to equal "home", found "home"
   addresses[2].kind: expected not to equal "home", found "home"
 ```
-If too few match, it gives the failures of the others. If too many do, or it passes and is denied, it names what matched in each one that does. If that leaves no element to name, as with an empty list, it names the list and says how many matched.
+If too few match, it gives the failures of the others. If too many do, or it passes and is denied, it names what matched in each one that does. They come in the list's order, and aren't listed as alternatives. If that leaves no element to name, as with an empty list, it names the list and says how many matched.
 
 It checks each element once, and a million numbers take about 0.3 s. When too many match, it denies their outcomes, which walks them as `negate` does. If that happens at every level of nested data, a depth of 5,000 takes 3 s, and 16,000 over half a minute.
 
