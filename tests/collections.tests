@@ -66,6 +66,18 @@ test "elements that were asked different things are each described, with their w
     == "(for dice[0], it should equal 1) or (for dice[1], it should equal 2)"
 }
 
+fn describe_table(rows: [List<Int>]) -> Text {
+  cells = every_element(rows, row => every_element(row, n => at_least(n, 0)))
+  all_of([at(:field("rows"), cells), at(:field("name"), equals("a", "b"))]).description()
+}
+
+test "rows are described once, unless an empty one was asked something else" {
+  expect describe_table([[1], [2, 3]])
+    == `(for every element of rows, (for every element, it should be at least 0)) and name should equal "b"`
+  expect describe_table([[1], []])
+    == `((for rows[0], (for every element, it should be at least 0)) and (for rows[1], it should have only matching elements)) and name should equal "b"`
+}
+
 test "one element is matched by its index" {
   expect element([5, 6], 1, n => equals(n, 7)).report() == "[1]: expected to equal 7, found 6"
   expect element([5, 6], 2, n => equals(n, 7)).report() == "[2]: expected to be present, found none"

@@ -1,6 +1,20 @@
 // Which leftover expectation `in_any_order` sets each leftover element against.
-import matchers { in_any_order }
-import ./lists { Sample, samples }
+import matchers { equals, in_any_order, in_order }
+import ./lists { Sample, lines, samples }
+
+test "in a list of over 100, each leftover is set against its nearest expectation too" {
+  var rows = List.filled_by(150, n => [n, n, n])
+  expected = rows.reversed()
+  rows[7] = [140, 140, 0]
+  rows[140] = [7, 0, 0]
+  expect lines(in_any_order(rows, expected, (row, other) => in_order(row, other, equals))) == [
+    "expected to have an element that matches [140, 140, 140], found none",
+    "expected to have an element that matches [7, 7, 7], found none",
+    "[7][2]: expected to equal 140, found 0",
+    "[140][1]: expected to equal 7, found 0",
+    "[140][2]: expected to equal 7, found 0",
+  ]
+}
 
 // `pairs` has the index and the row of each two that were set against each other.
 data Leftovers { indexes: List<Size>, rows: List<Size>, pairs: List<(Size, Size)> }

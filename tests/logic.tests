@@ -1,4 +1,4 @@
-import matchers { all_of, any_of, check, negate, none_of }
+import matchers { all_of, any_of, check, equals, negate, none_of }
 import ./formulas { Formula, is_true, run }
 
 expect all_of([]).passed and none_of([]).passed and not any_of([]).passed
@@ -39,6 +39,26 @@ test "a chain that starts from an empty group leaves that out" {
   expect all_of([]).and(even) == all_of([even]) and none_of([]).and(even) == all_of([even])
   expect any_of([]).or(even) == any_of([even])
   expect all_of([]).or(even).passed and not any_of([]).and(negate(even)).passed
+}
+
+fn zero_or_up_to(last: Size) -> List<Text> {
+  others = any_of(List.filled_by(last, i => equals(-1, i + 1)))
+  equals(-1, 0).or(others).report().lines().map(line => "{line}")
+}
+
+test "a group of 999 on the right of `or` is merged, and one of 1,000 stays a part of its own" {
+  expect zero_or_up_to(999)
+    == ["expected at least one of these:"]
+      + List.filled_by(1_000, n => "  - expected to equal {n}, found -1")
+
+  lines = zero_or_up_to(1_000)
+  expect lines.size == 1_003
+  expect lines[..4].join("\n") == """
+    expected at least one of these:
+      - expected to equal 0, found -1
+      - expected at least one of these:
+          - expected to equal 1, found -1
+    """
 }
 
 test "a long chain stays flat" {

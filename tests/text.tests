@@ -57,6 +57,12 @@ test "a long prefix or suffix is shown around the difference too" {
     == "line 1, column 1001: expected to end with …\"{near_before[1..]}Y{near_after}z\"…, {found}"
 }
 
+test "a suffix that differs only in the length of a run shows the same excerpt twice" {
+  sixty = "a".repeat(60)
+  expect ends_with("a".repeat(100), "a".repeat(101)).report()
+    == "line 1, column 1: expected to end with \"{sixty}\"…, found \"{sixty}\"…"
+}
+
 test "60 bytes are shown whole, and 61 are cut" {
   sixty = "0123456789".repeat(6)
   expect negate(contains("{sixty[..59]}!", "!")).failures()[0].found == "\"{sixty[..59]}!\""
@@ -172,6 +178,12 @@ test "a long text that's nearly there is shown where it parts from the text" {
     == `line 1, column 65: expected to contain …"very address has no postcode", found …"very address has no city"`
   expect contains(rejected, "{rejected} postcode").report()
     == `line 1, column 64: expected to contain …"ivery address has no postcode", found …"ivery address has no"`
+}
+
+test "the description and the denial of a near miss show the text sought where they part" {
+  outcome = contains("{rejected} city", "{rejected} postcode")
+  expect outcome.description() == `it should contain …"very address has no postcode"`
+  expect negate(outcome).report() == `passed: it should not contain …"very address has no postcode"`
 }
 
 test "a search has no position if the text sought is short, or its beginning isn't there" {

@@ -82,6 +82,11 @@ test "close_to includes its tolerance, on both sides" {
   expect close_to(F64.infinity(), F64.infinity(), 0.0).passed
 }
 
+test "close_to goes by the floats' own difference" {
+  expect close_to(0.9, 1.0, 0.1).passed
+  expect close_to(1.1, 1.0, 0.1).report() == "expected to be within 0.1 of 1, found 1.1"
+}
+
 test "nothing is within a NaN or a negative tolerance, even of itself" {
   x = each(1.0, F64.infinity())
   expect not close_to(x, x, each(0.0 / 0.0, -1.0)).passed
