@@ -8,10 +8,7 @@
 
 part of matchers
 
-// If neither list is longer than this, no pair is compared twice.
-const short_size = 100
-
-// Otherwise this many outcomes are kept for each expectation.
+// Unless both lists are short, this many outcomes are kept for each expectation.
 const kept_count = 4
 
 // Both lists have a row for each expectation, and `fits` has a verdict for each element.

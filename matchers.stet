@@ -15,6 +15,7 @@ part values
 part records
 part text
 part collections
+part lists
 part sequences
 part comparisons
 part subsequences

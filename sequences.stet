@@ -1,13 +1,6 @@
 // Matchers that set the elements of a list against a list of expectations.
-//
-// An expectation can be of any type, such as a value, a range or a stored function, and `matcher`
-// says whether an element meets one, as `equals` does. `show` displays an element, and
-// `show_expected` an expectation.
 
 part of matchers
-
-// A description lists this many expectations, and counts the rest.
-const listed_count = 8
 
 // Passes if the lists are the same size, and each element meets the expectation at its index.
 pub fn in_order<T, E>(
@@ -151,7 +144,7 @@ fn pair_up<T, E>(
       at(:index(index), comparisons.outcome(row, index, actual, expected, matcher))
     } else {
       found = if fits[row].has(true) { "only ones that other expectations need" } else { "none" }
-      check(false, "have an element that matches {show_expected(expected[row])}", found)
+      lacking(show_expected(expected[row]), found)
     }
   })
 
@@ -339,16 +332,4 @@ fn unpaired(partners: [Size?]) -> List<Size> {
   }
 
   places
-}
-
-fn has_at_least<T>(actual: [T], size: Size) -> Outcome {
-  check(actual.size >= size, "have at least {element_count(size)}", element_count(actual.size))
-}
-
-fn surplus(take found: Text) -> Outcome { check(false, "be absent", found) }
-
-fn listed<E>(expected: [E], show: fn(E) -> Text) -> Text {
-  var items = expected.first_items(listed_count).map(show)
-  if expected.size > listed_count { items.push("and {expected.size - listed_count} more") }
-  "[{items.join(", ")}]"
 }

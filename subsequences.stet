@@ -1,5 +1,5 @@
 // Matchers that look for expectations, in order, among the other elements of a list. Their
-// arguments are like those in sequences.stet.
+// arguments are explained in lists.stet.
 
 part of matchers
 
@@ -245,29 +245,4 @@ spec fn Run.is_of<T, E>(
     and every row, part in @outcomes {
       is_under(part, @start + row, matcher(actual[@start + row], expected[row]))
     }
-}
-
-// For each expectation, the outcome has that of one element against it, under the element's index.
-spec fn has_one_for_each<T, E>(
-  outcome: Outcome,
-  actual: [T],
-  expected: [E],
-  matcher: fn(T, E) -> Outcome,
-) -> Bool {
-  outcome.node is :group(:all_of, parts)
-    and parts.size == expected.size
-    and every row, part in parts {
-      part.node is :at(:index(index), inner)
-        and index < actual.size
-        and inner == matcher(actual[index], expected[row])
-    }
-}
-
-// `part` is `outcome`, under that index.
-pub spec fn is_under(part: Outcome, index: Int, outcome: Outcome) -> Bool {
-  part.node is :at(:index(own), inner) and own == index and inner == outcome
-}
-
-fn lacking(wanted: Str) -> Outcome {
-  check(false, "have an element that matches {wanted}", "none")
 }
