@@ -16,10 +16,12 @@ part records
 part text
 part collections
 part lists
-part sequences
-part comparisons
-part subsequences
+part in_order
 part repairs
+part subsequences
+part any_order
+part pair_table
+part leftovers
 
 // A group with this many parts isn't merged into what comes before it, since moving them all at
 // each link of a chain would take quadratic time. So a chain that grows at its front gains a level

@@ -12,7 +12,7 @@ part of matchers
 const kept_count = 4
 
 // Both lists have a row for each expectation, and `fits` has a verdict for each element.
-data Comparisons { fits: List<List<Bool>>, kept: List<KeptRow> }
+data PairTable { fits: List<List<Bool>>, kept: List<KeptRow> }
 
 type KeptRow = by_index(List<Outcome?>) | largest(List<Kept>)
 
@@ -25,7 +25,7 @@ fn compare_all<T, E>(
   expected: [E],
   matcher: pure fn(T, E) -> Outcome,
   names_failures: Bool,
-) -> Comparisons {
+) -> PairTable {
   claim result.are_of(actual, expected, matcher)
 
   var fits = List<List<Bool>>(), kept = List<KeptRow>()
@@ -52,7 +52,7 @@ fn compare_all<T, E>(
     kept.push(:largest(largest))
   }
 
-  Comparisons { fits, kept }
+  PairTable { fits, kept }
 }
 
 // `largest` is in order of size, with the smallest last.
@@ -82,7 +82,7 @@ fn check_count(outcome: Outcome) -> Int {
 }
 
 // The outcome of one pair, which is compared again unless it was kept.
-fn Comparisons.outcome<T, E>(
+fn PairTable.outcome<T, E>(
   self,
   row: Size,
   index: Size,
@@ -104,7 +104,7 @@ fn Comparisons.outcome<T, E>(
   matcher(actual[index], expected[row])
 }
 
-spec fn Comparisons.are_of<T, E>(
+spec fn PairTable.are_of<T, E>(
   self,
   actual: [T],
   expected: [E],
