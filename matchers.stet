@@ -10,7 +10,10 @@ import ./pairing { Pairing }
 
 part negation
 part failures
-part wording
+part printing
+part reports
+part descriptions
+part verification
 part values
 part records
 part text

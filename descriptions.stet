@@ -1,51 +1,6 @@
-// Outcomes in words: what was expected, and why it wasn't met.
+// What an outcome expected, in one line.
 
 part of matchers
-
-// `stet test` lays a text out only if it has a line break and more than this many bytes. Otherwise
-// it quotes it, on one line.
-const laid_out_size = 120
-
-// The failure of `verify`.
-pub data Mismatch { report: Text }
-
-Mismatch is Shown {
-  fn text(self) -> Text { @report }
-}
-
-Outcome is Shown {
-  fn text(self) -> Text { @report() }
-}
-
-// For a test, as in `expect outcome.test_report() == ""`. It's empty for a pass, and otherwise has
-// the report and then a line of spaces, so that `stet test` shows even a short one line by line.
-pub fn Outcome.test_report(self) -> Text {
-  claim result.is_empty() == @passed
-  claim @passed or result.starts_with(@report())
-
-  if @passed { "" } else { "{@report()}\n{" ".repeat(laid_out_size)}" }
-}
-
-// Fails with the report unless the outcome passed, for a caller to catch.
-pub fn Outcome.verify(self) fails Mismatch {
-  claim fails == not @passed
-
-  if not @passed { fail Mismatch { report: @report() } }
-}
-
-// Explains the result. A failure has a line for each of `failures`, with alternatives listed under
-// a heading. A pass has one line, which gives the description.
-pub fn Outcome.report(self) -> Text {
-  // No text can add a line, since the number of them follows from the tree's shape alone.
-  claim break_count(result) + 1 == if @passed { 1 } else { line_count(self) }
-  claim is_plain_text(result) and hides_nothing(result)
-
-  if @passed { return "passed: {@description()}" }
-
-  report = Report.of(self)
-  proof breaks_between(report.lines)
-  report.lines.join("\n")
-}
 
 // Says what was expected, in one line, as in
 // `age should be at least 18 or guardian should be present`.
@@ -53,112 +8,6 @@ pub fn Outcome.description(self) -> Text {
   claim is_plain_line(result) and hides_nothing(result)
 
   printable(describe(self))
-}
-
-// A failed check has a line, and so does the heading of a failed choice or of a phrase of your own.
-pub spec fn line_count(outcome: Outcome) -> Int {
-  claim if outcome.passed { result == 0 } else { result > 0 }
-
-  if outcome.passed { return 0 }
-  match outcome.node {
-    :check(_) => 1
-    :group(joint, parts) => parts.sum(part => line_count(part))
-      + if joint.needs_all or parts.size == 1 { 0 } else { 1 }
-    :at(_, inner) => line_count(inner)
-    :described(_, inner) => 1 + line_count(inner)
-  }
-}
-
-proof fn breaks_between(lines: [Text]) {
-  require lines.size > 0, every line in lines { is_plain_line(line) }
-
-  claim break_count(lines.join("\n")) == lines.size - 1
-  claim is_plain_text(lines.join("\n"))
-
-  if lines.size > 1 { breaks_between(lines[..lines.size - 1]) }
-}
-
-// There's no ASCII control character but the line break.
-pub spec fn is_plain_text(text: [u8]) -> Bool {
-  every byte in text { byte == '\n' or (byte >= ' ' and byte != 0x7f) }
-}
-
-pub spec fn break_count(text: [u8]) -> Int { text.count(byte => byte == '\n') }
-
-// `has_bullet` says that the next line begins an alternative.
-type Report { lines: List<Text> = [], has_bullet: Bool = false }
-  claim every line in @lines { is_plain_line(line) and hides_nothing(line) }
-
-// A node that a report has yet to come to. The first `path_size` steps of the path lead to it.
-data Unreported {
-  outcome: read Outcome,
-  path_size: Size,
-  indent: Int,
-  is_alternative: Bool = false,
-}
-
-fn Report.of(whole: Outcome) -> Report {
-  claim result.lines.size == line_count(whole)
-
-  var report = Report {}, path = List<Step>()
-  var waiting: List<Unreported> = [Unreported { outcome: whole, path_size: 0, indent: 0 }]
-  while waiting.pop() is some(Unreported { outcome, path_size, indent, is_alternative }) {
-    decreases nodes_left(waiting)
-    invariant report.lines.size + lines_left(waiting) == line_count(whole)
-    invariant every next in waiting { 0 <= next.indent <= 4 * report.lines.size }
-
-    if outcome.passed { continue }
-    path.truncate(path_size)
-    if is_alternative { report.has_bullet = true }
-    match outcome.node {
-      :check(leaf) => report.add_line(indent, failure_line(path, leaf.expectation, leaf.found))
-      :group(joint, parts) => {
-        is_choice = not joint.needs_all and parts.size > 1
-        if is_choice {
-          report.add_line(indent, about(path, "expected at least one of these:"))
-        }
-
-        inner_indent = if is_choice { indent + 4 } else { indent }
-        spec before = waiting
-        for done, part in reverse parts {
-          invariant lines_left(waiting)
-            == lines_left(before) + parts[done..].sum(later => line_count(later))
-          invariant nodes_left(waiting)
-            <= nodes_left(before) + parts[done..].sum(later => node_count(later))
-          invariant every next in waiting { 0 <= next.indent <= 4 * report.lines.size }
-
-          if part.passed { continue }
-          waiting.push(Unreported {
-            outcome: part,
-            path_size,
-            indent: inner_indent,
-            is_alternative: is_choice,
-          })
-        }
-      }
-      :at(step, inner) => {
-        path.push(step)
-        waiting.push(Unreported { outcome: inner, path_size: path.size, indent })
-      }
-      :described(label, inner) => {
-        report.add_line(indent, about(path, "expected {label}:"))
-        waiting.push(Unreported { outcome: inner, path_size, indent: indent + 2 })
-      }
-    }
-  }
-
-  report
-}
-
-spec fn lines_left(waiting: [Unreported]) -> Int { waiting.sum(next => line_count(next.outcome)) }
-spec fn nodes_left(waiting: [Unreported]) -> Int { waiting.sum(next => node_count(next.outcome)) }
-
-fn Report.add_line(edit self, indent: Size, line: Str) {
-  proved require is_plain_line(line), hides_nothing(line)
-
-  spaces = " ".repeat(indent)
-  @lines.push(if @has_bullet { "{spaces.trim_suffix("  ")}- {line}" } else { "{spaces}{line}" })
-  @has_bullet = false
 }
 
 // A description that's being written. `pieces` are joined only at the end, since otherwise each
@@ -194,7 +43,7 @@ data Asked { step: Step, heading: Size }
 fn describe(outcome: Outcome) -> Text {
   var description = Description {}, next: read Outcome = outcome
   loop {
-    decreases node_count(next) + description.nodes_left()
+    decreases node_count(next) + description.undescribed_count()
 
     description.begin(next)
     while description.end_group() { decreases description.groups.size }
@@ -207,7 +56,7 @@ fn describe(outcome: Outcome) -> Text {
 fn Description.begin(edit self, outcome: Outcome) {
   from outcome
 
-  claim @nodes_left() < (old self).nodes_left() + node_count(outcome)
+  claim @undescribed_count() < (old self).undescribed_count() + node_count(outcome)
 
   var next: read Outcome = outcome
   loop {
@@ -240,7 +89,7 @@ fn Description.begin(edit self, outcome: Outcome) {
 
 // Closes the innermost group if it has no more parts, and says whether it did.
 fn Description.end_group(edit self) -> Bool {
-  claim @nodes_left() == (old self).nodes_left()
+  claim @undescribed_count() == (old self).undescribed_count()
   claim if result { @groups.size < (old @groups).size }
   claim result
     or @groups.last() is none
@@ -259,7 +108,9 @@ fn Description.end_group(edit self) -> Bool {
 
 // Moves on to the innermost group's next part, and returns what's to be described of it.
 fn Description.next_part(edit self) -> read Outcome? {
-  claim if result is some(next) { node_count(next) + @nodes_left() <= (old self).nodes_left() }
+  claim if result is some(next) {
+    node_count(next) + @undescribed_count() <= (old self).undescribed_count()
+  }
 
   edit group = try @groups.last()
   part = group.parts[group.begun]
@@ -303,7 +154,7 @@ fn words_for(i: Size, asked: [Asked], pieces: [Text]) -> [Text] {
   pieces[asked[i].heading..(asked.get(i + 1)?.heading else pieces.size)]
 }
 
-spec fn Description.nodes_left(self) -> Int {
+spec fn Description.undescribed_count(self) -> Int {
   claim result >= 0
 
   @groups.sum(
