@@ -131,6 +131,6 @@ Reasons and paths are proved as `failures()` returns them. That `report()` print
 - **Text.** `equals_text`, `starts_with`, `ends_with`, `contains` and `has_only` give the right verdict, and a failure that points into the text has its offset's line and column. A failed `has_only` points to the first character that isn't allowed. A failed `contains` has a position exactly when the whole characters in the first 60 bytes of the text sought occur. It then points just after the longest beginning that does, at its earliest place. That the two excerpts then differ is only tested. A denied `contains` points to the first occurrence, and a denied `starts_with` or `ends_with` to where the match begins. A failed `equals_text` or `starts_with` points to the end of the shorter text, or at most 3 bytes before the first byte that differs. Exactly which character those two, `ends_with` and `is_blank` blame is only tested.
 - **No forged lines.** The number of lines in a report follows from the tree's shape, whatever text is in it. Apart from its line breaks, it has no ASCII control character, and nor does a description or a printed failure. Escaping Unicode's other control characters and line separators, such as U+2028, is only tested.
 - **Unseen characters.** None of the hard-to-see characters that are listed above is ever raw in a report, a description or a printed failure. That an escape takes its place, how that's spelled, and that other characters print as they are, is only tested.
-- **No panics.** The text matchers, `in_order`, `includes`, `includes_in_order`, `negate`, `failures()`, `report()` and `description()` don't panic, however deep an outcome is. Nor does `has_matching`, unless it's given a negative count, or `in_any_order`, unless it counts 2^63 failures. `in_any_order` and `includes` are proved for the lists and matchers under "Any order". This leaves out `lined_up`, `includes_run` and the other matchers, your own functions, and running out of memory. So the limits on depth, which are about a matcher that calls itself, are only tested.
+- **No panics.** The text matchers, `in_order`, `in_any_order`, `includes`, `includes_in_order`, `negate`, `failures()`, `report()` and `description()` don't panic, however deep an outcome is. Nor does `has_matching`, unless it's given a negative count. `in_any_order` and `includes` are proved for the lists and matchers under "Any order". This leaves out `lined_up`, `includes_run` and the other matchers, your own functions, and running out of memory. So the limits on depth, which are about a matcher that calls itself, are only tested.
 
 The rest is only tested: the verdicts of `close_to`, `is_blank` and comparisons of other types, the words of every check, report and description, how long anything takes, how often a pair is compared, and that the other matchers don't panic. tests/nested.tests nests the real matchers in one another on generated data, denied and not. It follows each failure's path through the data, and compares the whole list of failures with a plain model's, unless a list could be paired in several ways.

@@ -135,35 +135,3 @@ pub spec fn blamed_count(outcome: Outcome) -> Int {
     :at(_, inner) | :described(_, inner) => blamed_count(inner)
   }
 }
-
-// This is `failures().size`, without building them.
-fn failure_count(outcome: Outcome) -> Int {
-  claim result == blamed_count(outcome)
-
-  if outcome.passed { return 0 }
-  var count = 0, next: read Outcome = outcome, waiting = List<read Outcome>()
-  loop {
-    invariant not next.passed and every part in waiting { not part.passed }
-    invariant count + blamed_count(next) + waiting.sum(part => blamed_count(part))
-      == blamed_count(outcome)
-
-    match next.node {
-      :check(_) => count += 1
-      :group(_, parts) => {
-        spec before = waiting.sum(part => blamed_count(part))
-        for done, part in parts {
-          invariant waiting.sum(other => blamed_count(other))
-            == before + parts[..done].sum(other => blamed_count(other))
-
-          if not part.passed { waiting.push(part) }
-        }
-      }
-      :at(_, inner) | :described(_, inner) => {
-        next = inner
-        continue
-      }
-    }
-
-    next = waiting.pop() else return count
-  }
-}

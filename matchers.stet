@@ -9,6 +9,7 @@ import ./alignment { Difference, Grid, Search }
 import ./pairing { Pairing }
 
 part negation
+part walks
 part failures
 part printing
 part reports
@@ -219,15 +220,4 @@ fn Outcome.joined(take self, joint: Joint, take other: Outcome) -> Outcome {
 fn Outcome.into_parts(take self, joint: Joint) -> List<Outcome> {
   if edit @node is :group(own, parts) and own == joint { return replace(edit parts, []) }
   [self]
-}
-
-// A walk over a tree ends, since this many nodes are left to visit.
-spec fn node_count(outcome: Outcome) -> Int {
-  claim result > 0
-
-  match outcome.node {
-    :check(_) => 1
-    :group(_, parts) => 1 + parts.sum(part => node_count(part))
-    :at(_, inner) | :described(_, inner) => 1 + node_count(inner)
-  }
 }

@@ -65,22 +65,6 @@ fn keep_if_large(edit largest: List<Kept>, take candidate: Kept) {
   largest.truncate(kept_count)
 }
 
-fn check_count(outcome: Outcome) -> Int {
-  var count = 0, next: read Outcome = outcome, waiting = List<read Outcome>()
-  loop {
-    match next.node {
-      :check(_) => count = count.saturating_add(1)
-      :group(_, parts) => for part in parts { waiting.push(part) }
-      :at(_, inner) | :described(_, inner) => {
-        next = inner
-        continue
-      }
-    }
-
-    next = waiting.pop() else return count
-  }
-}
-
 // The outcome of one pair, which is compared again unless it was kept.
 fn PairTable.outcome<T, E>(
   self,

@@ -116,8 +116,7 @@ pub proof fn every_and_some(actual: [Int], n: Int, accepted: Set<(Int, Int)>) {
 
 // These two have the claims about their verdicts on themselves.
 pub fn in_any_order_by_table(actual: [Int], expected: [Int], accepted: Set<(Int, Int)>) -> Outcome {
-  // A count of failures would have to pass 2^63 to overflow.
-  claim never panics except [matchers.failure_count]
+  claim never panics
 
   in_any_order(actual, expected, (a, b) => looked_up(accepted, a, b))
 }
