@@ -32,76 +32,28 @@ pub fn Outcome.failures(self) -> List<Failure> {
 
   if @passed { return [] }
 
-  // Steps are pushed onto one path and cut off it, since a copy at each level would take gigabytes
-  // for a deep tree.
   var path = List<Step>(), failures = List<Failure>()
-  var waiting: List<Visit> = [Visit { outcome: self, path_size: 0 }]
-  while waiting.pop() is some(Visit { outcome, path_size }) {
-    decreases waiting.sum(visit => node_count(visit.outcome))
+  var waiting: List<Visit<()>> = [Visit { outcome: self, path_size: 0, detail: () }]
+  while next_visit(edit waiting, edit path) is some(visit) {
+    decreases nodes_left(waiting)
     invariant are_along(waiting, path.size)
-    invariant failures.size + waiting.sum(visit => blamed_count(visit.outcome))
-      == blamed_count(self)
+    invariant failures.size + failures_left(waiting) == blamed_count(self)
     invariant every failure: Failure {
       is_blamed(self, failure.path, failure.expected, failure.found)
         == (failures.has(failure) or is_waiting(waiting, path, failure))
     }
 
-    path.truncate(path_size)
-    match outcome.node {
-      :check(leaf) =>
-        failures.push(Failure { path: copy path, expected: leaf.expectation, found: leaf.found })
-      :group(_, parts) => add_failed(edit waiting, parts, path_size)
-      :at(step, inner) => {
-        path.push(step)
-        waiting.push(Visit { outcome: inner, path_size: path.size })
-      }
-      :described(_, inner) => waiting.push(Visit { outcome: inner, path_size })
+    if visit.outcome.node is :check(leaf) {
+      failures.push(Failure { path: copy path, expected: leaf.expectation, found: leaf.found })
+    } else {
+      go_below(edit waiting, visit, ())
     }
   }
 
   failures
 }
 
-// A failed node that a walk has yet to come to. The first `path_size` steps of the walk's path lead
-// to it.
-data Visit { outcome: read Outcome, path_size: Size }
-
-// The first part goes on last, so that it's taken first.
-fn add_failed(edit waiting: List<Visit>, parts: [Outcome], path_size: Size) {
-  from parts
-
-  claim (old waiting).is_prefix_of(waiting)
-  claim every i in (old waiting).size..waiting.size {
-    waiting[i].path_size == path_size
-      and not waiting[i].outcome.passed
-      and parts.has(waiting[i].outcome)
-  }
-
-  claim every part in parts {
-    part.passed or any i in (old waiting).size..waiting.size { waiting[i].outcome == part }
-  }
-
-  claim waiting.sum(visit => blamed_count(visit.outcome))
-    == (old waiting).sum(visit => blamed_count(visit.outcome))
-      + parts.sum(part => blamed_count(part))
-  claim waiting.sum(visit => node_count(visit.outcome))
-    <= (old waiting).sum(visit => node_count(visit.outcome)) + parts.sum(part => node_count(part))
-
-  for part in reverse parts {
-    if not part.passed { waiting.push(Visit { outcome: part, path_size }) }
-  }
-}
-
-// Cutting the path back for one visit leaves those of the visits before it.
-spec fn are_along(waiting: [Visit], path_size: Int) -> Bool {
-  every i, visit in waiting {
-    not visit.outcome.passed
-      and visit.path_size <= path_size
-      and every earlier in 0..i { waiting[earlier].path_size <= visit.path_size }
-  }
-}
-
-spec fn is_waiting(waiting: [Visit], path: [Step], failure: Failure) -> Bool {
+spec fn is_waiting(waiting: [Visit<()>], path: [Step], failure: Failure) -> Bool {
   any visit in waiting {
     visit.path_size <= path.size
       and is_blamed_below(visit.outcome, path[..visit.path_size], failure)

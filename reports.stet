@@ -49,69 +49,51 @@ pub spec fn break_count(text: [u8]) -> Int { text.count(byte => byte == '\n') }
 type Report { lines: List<Text> = [], has_bullet: Bool = false }
   claim every line in @lines { is_plain_line(line) and hides_nothing(line) }
 
-// A node that a report has yet to come to. The first `path_size` steps of the path lead to it.
-data Unreported {
-  outcome: read Outcome,
-  path_size: Size,
-  indent: Int,
-  is_alternative: Bool = false,
-}
+// Where a node's lines go. The first line of an alternative has a bullet.
+data Layout { indent: Int, is_alternative: Bool = false }
 
-fn Report.of(whole: Outcome) -> Report {
-  claim result.lines.size == line_count(whole)
+fn Report.of(failed: Outcome) -> Report {
+  proved require not failed.passed
+
+  claim result.lines.size == line_count(failed)
 
   var report = Report {}, path = List<Step>()
-  var waiting: List<Unreported> = [Unreported { outcome: whole, path_size: 0, indent: 0 }]
-  while waiting.pop() is some(Unreported { outcome, path_size, indent, is_alternative }) {
+  var waiting: List<Visit<Layout>> = [
+    Visit { outcome: failed, path_size: 0, detail: Layout { indent: 0 } },
+  ]
+  while next_visit(edit waiting, edit path) is some(next) {
     decreases nodes_left(waiting)
-    invariant report.lines.size + lines_left(waiting) == line_count(whole)
-    invariant every next in waiting { 0 <= next.indent <= 4 * report.lines.size }
-
-    if outcome.passed { continue }
-    path.truncate(path_size)
-    if is_alternative { report.has_bullet = true }
-    match outcome.node {
-      :check(leaf) => report.add_line(indent, failure_line(path, leaf.expectation, leaf.found))
-      :group(joint, parts) => {
-        is_choice = not joint.needs_all and parts.size > 1
-        if is_choice {
-          report.add_line(indent, about(path, "expected at least one of these:"))
-        }
-
-        inner_indent = if is_choice { indent + 4 } else { indent }
-        spec before = waiting
-        for done, part in reverse parts {
-          invariant lines_left(waiting)
-            == lines_left(before) + parts[done..].sum(later => line_count(later))
-          invariant nodes_left(waiting)
-            <= nodes_left(before) + parts[done..].sum(later => node_count(later))
-          invariant every next in waiting { 0 <= next.indent <= 4 * report.lines.size }
-
-          if part.passed { continue }
-          waiting.push(Unreported {
-            outcome: part,
-            path_size,
-            indent: inner_indent,
-            is_alternative: is_choice,
-          })
-        }
-      }
-      :at(step, inner) => {
-        path.push(step)
-        waiting.push(Unreported { outcome: inner, path_size: path.size, indent })
-      }
-      :described(label, inner) => {
-        report.add_line(indent, about(path, "expected {label}:"))
-        waiting.push(Unreported { outcome: inner, path_size, indent: indent + 2 })
-      }
+    invariant report.lines.size + lines_left(waiting) == line_count(failed)
+    invariant every visit in waiting {
+      not visit.outcome.passed and 0 <= visit.detail.indent <= 4 * report.lines.size
     }
+
+    below = report.add_node(next.outcome.node, path, next.detail)
+    go_below(edit waiting, next, below)
   }
 
   report
 }
 
-spec fn lines_left(waiting: [Unreported]) -> Int { waiting.sum(next => line_count(next.outcome)) }
-spec fn nodes_left(waiting: [Unreported]) -> Int { waiting.sum(next => node_count(next.outcome)) }
+// Adds the node's own line, if it has one, and returns the layout of the nodes just below it.
+fn Report.add_node(edit self, node: Node, path: [Step], layout: Layout) -> Layout {
+  indent = layout.indent
+  if layout.is_alternative { @has_bullet = true }
+  match node {
+    :check(leaf) => @add_line(indent, failure_line(path, leaf.expectation, leaf.found))
+    :group(joint, parts) if not joint.needs_all and parts.size > 1 => {
+      @add_line(indent, about(path, "expected at least one of these:"))
+      return Layout { indent: indent + 4, is_alternative: true }
+    }
+    :described(label, _) => {
+      @add_line(indent, about(path, "expected {label}:"))
+      return Layout { indent: indent + 2 }
+    }
+    :group(_, _) | :at(_, _) => {}
+  }
+
+  Layout { indent }
+}
 
 fn Report.add_line(edit self, indent: Size, line: Str) {
   proved require is_plain_line(line), hides_nothing(line)

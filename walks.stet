@@ -3,6 +3,87 @@
 
 part of matchers
 
+// A walk over the failures keeps a list of these, and one path. Steps are pushed onto that and cut
+// off it, since a copy at each node would take gigabytes for a deep tree.
+//
+// The first `path_size` steps lead to `outcome`, which failed. `detail` is whatever the walk handed
+// down from the node above.
+data Visit<Detail: Plain> { outcome: read Outcome, path_size: Size, detail: Detail }
+
+// Moves on to the next node that isn't an `at`, and makes `path` lead to it.
+fn next_visit<Detail: Plain>(
+  edit waiting: List<Visit<Detail>>,
+  edit path: List<Step>,
+) -> Visit<Detail>? {
+  from waiting
+
+  Visit { outcome, path_size, detail } = try waiting.pop()
+  path.truncate(path_size)
+  spec start = path
+  var next: read Outcome = outcome
+  while next.node is :at(step, inner) {
+    decreases node_count(next)
+    invariant next.passed == outcome.passed and node_count(next) <= node_count(outcome)
+    invariant blamed_count(next) == blamed_count(outcome)
+      and line_count(next) == line_count(outcome)
+    invariant start.is_prefix_of(path)
+    invariant every failure: Failure {
+      is_blamed_below(next, path, failure) == is_blamed_below(outcome, start, failure)
+    }
+
+    path.push(step)
+    next = inner
+  }
+
+  Visit { outcome: next, path_size: path.size, detail }
+}
+
+// Queues what failed just below the node that `next_visit` returned, to be visited next.
+fn go_below<Detail: Plain>(
+  edit waiting: List<Visit<Detail>>,
+  visit: Visit<Detail>,
+  detail: Detail,
+) {
+  from visit
+
+  match visit.outcome.node {
+    :group(_, parts) => add_failed(edit waiting, parts, visit.path_size, detail)
+    :described(_, inner) =>
+      waiting.push(Visit { outcome: inner, path_size: visit.path_size, detail })
+    :check(_) | :at(_, _) => {}
+  }
+}
+
+// The first part goes on last, so that it's taken first.
+fn add_failed<Detail: Plain>(
+  edit waiting: List<Visit<Detail>>,
+  parts: [Outcome],
+  path_size: Size,
+  detail: Detail,
+) {
+  from parts
+
+  claim (old waiting).is_prefix_of(waiting)
+  claim every i in (old waiting).size..waiting.size {
+    waiting[i].path_size == path_size
+      and identical(waiting[i].detail, detail)
+      and not waiting[i].outcome.passed
+      and parts.has(waiting[i].outcome)
+  }
+
+  claim every part in parts {
+    part.passed or any i in (old waiting).size..waiting.size { waiting[i].outcome == part }
+  }
+
+  claim failures_left(waiting) == failures_left(old waiting) + parts.sum(part => blamed_count(part))
+  claim lines_left(waiting) == lines_left(old waiting) + parts.sum(part => line_count(part))
+  claim nodes_left(waiting) <= nodes_left(old waiting) + parts.sum(part => node_count(part))
+
+  for part in reverse parts {
+    if not part.passed { waiting.push(Visit { outcome: part, path_size, detail }) }
+  }
+}
+
 // This is `failures().size`, without building them.
 fn failure_count(outcome: Outcome) -> Int {
   claim result == min(blamed_count(outcome), Int.max_value())
@@ -53,6 +134,8 @@ inline fn count_checks(outcome: Outcome, skips_passed: Bool) -> Int {
   }
 }
 
+// The rest is only for the proofs.
+
 // A walk over a tree ends, since this many nodes are left to visit.
 spec fn node_count(outcome: Outcome) -> Int {
   claim result > 0
@@ -61,5 +144,26 @@ spec fn node_count(outcome: Outcome) -> Int {
     :check(_) => 1
     :group(_, parts) => 1 + parts.sum(part => node_count(part))
     :at(_, inner) | :described(_, inner) => 1 + node_count(inner)
+  }
+}
+
+spec fn nodes_left<Detail: Plain>(waiting: [Visit<Detail>]) -> Int {
+  waiting.sum(visit => node_count(visit.outcome))
+}
+
+spec fn failures_left<Detail: Plain>(waiting: [Visit<Detail>]) -> Int {
+  waiting.sum(visit => blamed_count(visit.outcome))
+}
+
+spec fn lines_left<Detail: Plain>(waiting: [Visit<Detail>]) -> Int {
+  waiting.sum(visit => line_count(visit.outcome))
+}
+
+// Cutting the path back for one visit leaves those of the visits before it.
+spec fn are_along<Detail: Plain>(waiting: [Visit<Detail>], path_size: Int) -> Bool {
+  every i, visit in waiting {
+    not visit.outcome.passed
+      and visit.path_size <= path_size
+      and every earlier in 0..i { waiting[earlier].path_size <= visit.path_size }
   }
 }
