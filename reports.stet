@@ -2,6 +2,13 @@
 
 part of matchers
 
+// The lines under a heading are indented by this much.
+const indent_size = 2
+
+// This begins each alternative. It's set in the margin, so that the alternative's first line starts
+// in the same column as the rest.
+const bullet = "- "
+
 Outcome is Shown {
   fn text(self) -> Text { @report() }
 }
@@ -65,7 +72,8 @@ fn Report.of(failed: Outcome) -> Report {
     decreases nodes_left(waiting)
     invariant report.lines.size + lines_left(waiting) == line_count(failed)
     invariant every visit in waiting {
-      not visit.outcome.passed and 0 <= visit.detail.indent <= 4 * report.lines.size
+      not visit.outcome.passed
+        and 0 <= visit.detail.indent <= (indent_size + bullet.size) * report.lines.size
     }
 
     below = report.add_node(next.outcome.node, path, next.detail)
@@ -83,11 +91,11 @@ fn Report.add_node(edit self, node: Node, path: [Step], layout: Layout) -> Layou
     :check(leaf) => @add_line(indent, failure_line(path, leaf.expectation, leaf.found))
     :group(joint, parts) if not joint.needs_all and parts.size > 1 => {
       @add_line(indent, about(path, "expected at least one of these:"))
-      return Layout { indent: indent + 4, is_alternative: true }
+      return Layout { indent: indent + indent_size + bullet.size, is_alternative: true }
     }
     :described(label, _) => {
       @add_line(indent, about(path, "expected {label}:"))
-      return Layout { indent: indent + 2 }
+      return Layout { indent: indent + indent_size }
     }
     :group(_, _) | :at(_, _) => {}
   }
@@ -98,7 +106,7 @@ fn Report.add_node(edit self, node: Node, path: [Step], layout: Layout) -> Layou
 fn Report.add_line(edit self, indent: Size, line: Str) {
   proved require is_plain_line(line), hides_nothing(line)
 
-  spaces = " ".repeat(indent)
-  @lines.push(if @has_bullet { "{spaces.trim_suffix("  ")}- {line}" } else { "{spaces}{line}" })
+  spaces = " ".repeat(if @has_bullet { indent - bullet.size } else { indent })
+  @lines.push(if @has_bullet { "{spaces}{bullet}{line}" } else { "{spaces}{line}" })
   @has_bullet = false
 }
