@@ -1,5 +1,8 @@
 // The laws that relate several calls. This file is only here for its proofs, and the package's
 // users can't import it.
+//
+// A function that takes a matcher is only proved for the matchers that the package gives it. So a
+// function here may have no claim of its own, and just make the call that gets another's proved.
 import ./matchers {
   Expectation, Failure, Outcome, Step, absent, all_of, any_of, are_opposites, at_least, at_most,
   between, check, element, entry, equals, every_element, every_entry, field, greater_than,
@@ -7,6 +10,8 @@ import ./matchers {
   includes_run, is_blamed, is_case, is_or_denies, is_under, keeps_only, less_than, lined_up, negate,
   none_of, pointed_offset, present, satisfies, some_element, some_entry,
 }
+
+// --- Logic
 
 pub proof fn negating_twice_changes_nothing(outcome: Outcome) {
   claim negate(negate(outcome)) == outcome
@@ -30,6 +35,34 @@ proof fn opposite_of_opposite(a: Outcome, b: Outcome, c: Outcome) {
   if a.node is :group(_, xs) and b.node is :group(_, ys) and c.node is :group(_, zs) {
     prove every i in 0..xs.size { xs[i] == zs[i] } by { opposite_of_opposite(xs[i], ys[i], zs[i]) }
   }
+}
+
+// What `negate` claims holds only of calls that return, and the prover can't rule out that one runs
+// out of memory. So the first `require` says that the calls which made the denials did return.
+pub proof fn de_morgan(parts: List<Outcome>, denials: List<Outcome>) {
+  require every part in parts { negate(part) returns _ }
+  require denials.size == parts.size, every i, part in parts { denials[i] == negate(part) }
+
+  claim negate(all_of(parts)).passed == any_of(denials).passed
+  claim negate(any_of(parts)).passed == all_of(denials).passed
+}
+
+pub proof fn order_is_ignored(parts: List<Outcome>, reordered: List<Outcome>) {
+  require is_permutation(parts, reordered)
+
+  claim any_of(parts).passed == any_of(reordered).passed
+  claim all_of(parts).passed == all_of(reordered).passed
+}
+
+// --- Reading an outcome, and the reasons that it gives
+
+// Makes each call that walks a whole tree, to prove that none panics or goes on forever, however
+// deep the tree is.
+pub fn any_outcome_can_be_read(outcome: Outcome) -> (List<Failure>, Text, Text) {
+  claim never panics
+  claim terminates
+
+  (negate(outcome).failures(), outcome.report(), outcome.description())
 }
 
 // Whether `path` leads through nothing but nodes that passed to a check that did, which found
@@ -74,64 +107,6 @@ proof fn blame_of_opposite(a: Outcome, b: Outcome, path: [Step], denial: Expecta
     }
   }
 }
-
-pub proof fn de_morgan(parts: List<Outcome>, denials: List<Outcome>) {
-  require every part in parts { negate(part) returns _ }
-  require denials.size == parts.size, every i, part in parts { denials[i] == negate(part) }
-
-  claim negate(all_of(parts)).passed == any_of(denials).passed
-  claim negate(any_of(parts)).passed == all_of(denials).passed
-}
-
-pub proof fn order_is_ignored(parts: List<Outcome>, reordered: List<Outcome>) {
-  require is_permutation(parts, reordered)
-
-  claim any_of(parts).passed == any_of(reordered).passed
-  claim all_of(parts).passed == all_of(reordered).passed
-}
-
-pub proof fn comparisons_mean_what_they_say(n: Int, a: Int, b: Int) {
-  claim equals(n, a).passed == (n == a)
-  claim less_than(n, a).passed == (n < a) and at_most(n, a).passed == (n <= a)
-  claim greater_than(n, a).passed == (n > a) and at_least(n, a).passed == (n >= a)
-  claim between(n, a, b).passed == (a <= n <= b)
-}
-
-pub proof fn satisfies_asks_its_test(n: Int, accepted: Set<Int>) {
-  claim satisfies(n, "be accepted", x => accepted.has(x)).passed == accepted.has(n)
-}
-
-// A function that takes a matcher is proved for the matchers that the package gives it. This one
-// looks its answer up in a table, so it stands for any matcher at all.
-fn looked_up(accepted: Set<(Int, Int)>, a: Int, b: Int) -> Outcome {
-  check(accepted.has((a, b)), "be accepted", "")
-}
-
-pub proof fn every_and_some(actual: [Int], n: Int, accepted: Set<(Int, Int)>) {
-  claim every_element(actual, a => looked_up(accepted, a, n)).passed
-    == every a in actual { accepted.has((a, n)) }
-  claim some_element(actual, a => looked_up(accepted, a, n)).passed
-    == any a in actual { accepted.has((a, n)) }
-}
-
-// These two have the claims about their verdicts on themselves.
-pub fn in_any_order_by_table(actual: [Int], expected: [Int], accepted: Set<(Int, Int)>) -> Outcome {
-  claim never panics
-
-  in_any_order(actual, expected, (a, b) => looked_up(accepted, a, b))
-}
-
-pub fn includes_by_table(actual: [Int], expected: [Int], accepted: Set<(Int, Int)>) -> Outcome {
-  claim never panics
-
-  includes(actual, expected, (a, b) => looked_up(accepted, a, b))
-}
-
-// The laws below give each matcher values that are already outcomes, and a matcher that returns
-// them as they are. So they hold whatever is nested inside.
-fn itself(outcome: Outcome) -> Outcome { outcome }
-fn if_held(held: Outcome?) -> Outcome? { held }
-fn key_text(key: Text) -> Text { key }
 
 // Whether the outcome gives this reason: as a failure of its own, or of its denial if it passed.
 pub spec fn gives(outcome: Outcome, path: [Step], expected: Expectation, found: Str) -> Bool {
@@ -178,6 +153,44 @@ pub proof fn chains_lose_no_reason(a: Outcome, b: Outcome, failure: Failure) {
   claim names_parts(a.or(b), if a == any_of([]) { [b][..] } else { [a, b][..] }, failure)
 }
 
+// --- Values and text
+
+pub proof fn comparisons_mean_what_they_say(n: Int, a: Int, b: Int) {
+  claim equals(n, a).passed == (n == a)
+  claim less_than(n, a).passed == (n < a) and at_most(n, a).passed == (n <= a)
+  claim greater_than(n, a).passed == (n > a) and at_least(n, a).passed == (n >= a)
+  claim between(n, a, b).passed == (a <= n <= b)
+}
+
+pub proof fn satisfies_asks_its_test(n: Int, accepted: Set<Int>) {
+  claim satisfies(n, "be accepted", x => accepted.has(x)).passed == accepted.has(n)
+}
+
+pub fn has_only_asks_of_each(text: Str, allowed: Set<Char>) -> Outcome {
+  claim result.passed == every char in text.chars { allowed.has(char) }
+  claim result.passed
+    or pointed_offset(result, text) is some(offset) and is_first_refused(text, offset, allowed)
+  claim never panics
+
+  has_only(text, "allowed ones", char => allowed.has(char))
+}
+
+spec fn is_first_refused(text: Str, offset: Int, allowed: Set<Char>) -> Bool {
+  (every i in 0..offset {
+    if text.decode_char(i) is some((earlier, _)) { allowed.has(earlier) }
+  })
+    and text.decode_char(offset) is some((char, _))
+    and not allowed.has(char)
+}
+
+// --- Records, variants and optionals
+
+// The laws on records, elements and counts use values that are already outcomes, and a matcher that
+// returns them as they are. So they hold whatever is nested inside.
+fn itself(outcome: Outcome) -> Outcome { outcome }
+
+fn if_held(held: Outcome?) -> Outcome? { held }
+
 pub proof fn field_adds_its_name(inner: Outcome, name: Str, failure: Failure) {
   spec outcome = field(inner, name, itself, itself)
 
@@ -209,20 +222,14 @@ pub proof fn present_adds_nothing(held: Outcome?) {
   }
 }
 
+// --- Elements and entries
+
 pub proof fn element_adds_its_index(parts: [Outcome], index: Size, failure: Failure) {
   spec outcome = element(parts, index, itself)
 
   claim outcome.passed == (index < parts.size and parts[index].passed)
   claim is_reason(outcome, failure)
     == is_reason_at(:index(index), present(parts.get(index), itself), failure)
-}
-
-pub proof fn entry_adds_its_key(parts: Map<Text, Outcome>, key: Text, failure: Failure) {
-  spec outcome = entry(parts, key, itself, key_text)
-
-  claim outcome.passed == (parts.get(key) is some(part) and part.passed)
-  claim is_reason(outcome, failure)
-    == is_reason_at(:key(key), present(parts.get(key), itself), failure)
 }
 
 // The reasons come from just the elements that agree with the verdict.
@@ -244,6 +251,37 @@ pub proof fn every_and_some_add_the_index(parts: [Outcome], failure: Failure) {
   claim of_some.passed == any part in parts { part.passed }
   claim names_elements(of_every, parts, failure) and names_elements(of_some, parts, failure)
 }
+
+fn key_text(key: Text) -> Text { key }
+
+pub proof fn entry_adds_its_key(parts: Map<Text, Outcome>, key: Text, failure: Failure) {
+  spec outcome = entry(parts, key, itself, key_text)
+
+  claim outcome.passed == (parts.get(key) is some(part) and part.passed)
+  claim is_reason(outcome, failure)
+    == is_reason_at(:key(key), present(parts.get(key), itself), failure)
+}
+
+spec fn names_entries(outcome: Outcome, parts: Map<Text, Outcome>, failure: Failure) -> Bool {
+  if parts.size == 0 {
+    return if is_reason(outcome, failure) { failure.path.size == 0 }
+  }
+
+  is_reason(outcome, failure) == any key, part in parts {
+    part.passed == outcome.passed and is_reason_at(:key(key), part, failure)
+  }
+}
+
+pub proof fn every_and_some_add_the_key(parts: Map<Text, Outcome>, failure: Failure) {
+  spec of_every = every_entry(parts, (_, part) => part, key_text)
+  spec of_some = some_entry(parts, (_, part) => part, key_text)
+
+  claim of_every.passed == every _, part in parts { part.passed }
+  claim of_some.passed == any _, part in parts { part.passed }
+  claim names_entries(of_every, parts, failure) and names_entries(of_some, parts, failure)
+}
+
+// --- Counts
 
 spec fn passed_count(parts: [Outcome]) -> Int { parts.count(part => part.passed) }
 
@@ -357,24 +395,7 @@ pub proof fn a_count_ignores_order(parts: [Outcome], reordered: [Outcome], least
     == has_matching(reordered, least, most, itself).passed
 }
 
-spec fn names_entries(outcome: Outcome, parts: Map<Text, Outcome>, failure: Failure) -> Bool {
-  if parts.size == 0 {
-    return if is_reason(outcome, failure) { failure.path.size == 0 }
-  }
-
-  is_reason(outcome, failure) == any key, part in parts {
-    part.passed == outcome.passed and is_reason_at(:key(key), part, failure)
-  }
-}
-
-pub proof fn every_and_some_add_the_key(parts: Map<Text, Outcome>, failure: Failure) {
-  spec of_every = every_entry(parts, (_, part) => part, key_text)
-  spec of_some = some_entry(parts, (_, part) => part, key_text)
-
-  claim of_every.passed == every _, part in parts { part.passed }
-  claim of_some.passed == any _, part in parts { part.passed }
-  claim names_entries(of_every, parts, failure) and names_entries(of_some, parts, failure)
-}
+// --- A list against expectations
 
 // Here an element is a table of its outcome for each expectation.
 fn outcome_for(outcomes: Map<Int, Outcome>, expectation: Int) -> Outcome {
@@ -397,11 +418,6 @@ pub fn in_order_adds_the_index(actual: [Map<Int, Outcome>], expected: [Int]) -> 
   in_order(actual, expected, outcome_for, _ => "shown")
 }
 
-// `lined_up` has its claims on itself.
-pub fn lined_up_by_table(actual: [Map<Int, Outcome>], expected: [Int]) -> Outcome {
-  lined_up(actual, expected, outcome_for, _ => "shown")
-}
-
 // The reasons at `index` are those of `part` if it agrees with the verdict, and otherwise none.
 spec fn names_element(outcome: Outcome, index: Size, part: Outcome) -> Bool {
   every failure: Failure {
@@ -412,17 +428,18 @@ spec fn names_element(outcome: Outcome, index: Size, part: Outcome) -> Bool {
   }
 }
 
+// `lined_up` has its claims on itself.
+pub fn lined_up_by_table(actual: [Map<Int, Outcome>], expected: [Int]) -> Outcome {
+  lined_up(actual, expected, outcome_for, _ => "shown")
+}
+
+// These three matchers have the claims about their verdicts on themselves.
 pub fn includes_names_what_matched(actual: [Map<Int, Outcome>], expected: [Int]) -> Outcome {
-  claim if result.passed and expected.size > 0 {
-    every failure: Failure {
-      if is_reason(result, failure) { is_in_a_match(actual, expected, failure) }
-    }
-  }
+  claim if result.passed and expected.size > 0 { names_only_matches(result, actual, expected) }
 
   includes(actual, expected, outcome_for)
 }
 
-// These two have the claims about their verdicts on themselves.
 pub fn gaps_name_what_matched(actual: [Map<Int, Outcome>], expected: [Int]) -> Outcome {
   claim if result.passed and expected.size > 0 { names_only_matches(result, actual, expected) }
   claim never panics
@@ -452,26 +469,21 @@ spec fn is_in_a_match(actual: [Map<Int, Outcome>], expected: [Int], failure: Fai
   }
 }
 
-pub fn has_only_asks_of_each(text: Str, allowed: Set<Char>) -> Outcome {
-  claim result.passed == every char in text.chars { allowed.has(char) }
-  claim result.passed
-    or pointed_offset(result, text) is some(offset) and is_first_refused(text, offset, allowed)
-  claim never panics
-
-  has_only(text, "allowed ones", char => allowed.has(char))
+// This looks its verdict up in a table, so it may accept any set of pairs. But it makes just one
+// check, so it doesn't stand for a matcher with a larger outcome, as `outcome_for` does.
+fn looked_up(accepted: Set<(Int, Int)>, a: Int, b: Int) -> Outcome {
+  check(accepted.has((a, b)), "be accepted", "")
 }
 
-spec fn is_first_refused(text: Str, offset: Int, allowed: Set<Char>) -> Bool {
-  (every i in 0..offset {
-    if text.decode_char(i) is some((earlier, _)) { allowed.has(earlier) }
-  })
-    and text.decode_char(offset) is some((char, _))
-    and not allowed.has(char)
+// `in_any_order` and `includes` have the claims about their verdicts on themselves.
+pub fn in_any_order_by_table(actual: [Int], expected: [Int], accepted: Set<(Int, Int)>) -> Outcome {
+  claim never panics
+
+  in_any_order(actual, expected, (a, b) => looked_up(accepted, a, b))
 }
 
-pub fn explain(outcome: Outcome) -> (List<Failure>, Text, Text) {
+pub fn includes_by_table(actual: [Int], expected: [Int], accepted: Set<(Int, Int)>) -> Outcome {
   claim never panics
-  claim terminates
 
-  (negate(outcome).failures(), outcome.report(), outcome.description())
+  includes(actual, expected, (a, b) => looked_up(accepted, a, b))
 }

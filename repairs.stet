@@ -20,6 +20,9 @@ pub fn lined_up<T, E>(
   claim result.passed
     == (actual.size == expected.size
       and every i in 0..actual.size { matcher(actual[i], expected[i]).passed })
+
+  // Users are promised a limit of 100, and 101 is the first count past it. If these said
+  // `difference_limit`, a change to that would go unnoticed.
   claim if result.passed or grid.needs_at_least(101) {
     result == in_order(actual, expected, matcher, show, show_expected)
   }

@@ -52,6 +52,8 @@ pub fn ends_with(actual: Str, suffix: Str) -> Outcome {
 // part, after the longest beginning that occurs.
 pub fn contains(actual: Str, part: Str) -> Outcome {
   claim result.passed == actual.contains(part)
+
+  // Users are promised 60. If this said `excerpt_size`, a change to that would go unnoticed.
   claim (pointed_offset(result, actual) is not none) == actual.contains(part.first_bytes(60))
   claim if pointed_offset(result, actual) is some(offset) {
     if result.passed {
