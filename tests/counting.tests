@@ -1,7 +1,7 @@
 import matchers {
   Outcome, Step, at, at_least, at_most, contains, equals, field, has_matching, negate,
 }
-import ./lists { lines }
+import ./helpers { lines }
 
 data Address { kind: Text }
 data Customer { addresses: List<Address> }

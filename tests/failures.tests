@@ -1,5 +1,6 @@
 import matchers { Expectation, Failure, all_of, any_of, at, check, negate }
 import ./formulas { Formula, is_true, reasons, run }
+import ./helpers { lines }
 
 test "a failure has its path, what was expected and what was found" {
   sku = at(:field("sku"), check(false, "be known", "X1"))
@@ -17,19 +18,19 @@ test "a failure has its path, what was expected and what was found" {
 
 test "a denial blames only what matched" {
   outcome = negate(any_of([check(false, "be red", "blue"), check(true, "be blue", "blue")]))
-  expect outcome.failures().map(failure => "{failure}") == ["expected not to be blue, found blue"]
+  expect lines(outcome) == ["expected not to be blue, found blue"]
 }
 
 test "a choice that something else satisfied isn't blamed" {
   choice = any_of([check(false, "be red", "blue"), check(true, "be blue", "blue")])
   outcome = all_of([choice, check(false, "be dry", "wet")])
-  expect outcome.failures().map(failure => "{failure}") == ["expected to be dry, found wet"]
+  expect lines(outcome) == ["expected to be dry, found wet"]
 }
 
 test "the failures are those of the model" (formula: Formula) {
-  failures = run(formula).failures()
+  failures = lines(run(formula))
   expect failures.is_empty() == is_true(formula)
-  expect failures.map(failure => "{failure}") == reasons(formula)
+  expect failures == reasons(formula)
 }
 
 test "data can't start a new line or control the terminal" {

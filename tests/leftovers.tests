@@ -1,6 +1,7 @@
 // Which leftover expectation `in_any_order` sets each leftover element against.
 import matchers { equals, in_any_order, in_order }
-import ./lists { Sample, lines, samples }
+import ./helpers { lines }
+import ./samples { Sample, samples }
 
 test "in a list of over 100, each leftover is set against its nearest expectation too" {
   var rows = List.filled_by(150, n => [n, n, n])

@@ -1,6 +1,7 @@
 // The real matchers, nested in one another and denied, on generated data.
-import matchers { Outcome, Step, negate }
+import matchers { Step }
 import random
+import ./helpers { failing, lines, reported_lines }
 import ./model { judge }
 import ./patterns { Pattern, Value, random_pattern, random_value, run, sketch }
 
@@ -11,11 +12,6 @@ fn samples(seed: u64) -> List<(Value, Pattern)> {
     pattern = random_pattern(edit rng, value, 6)
     (value, pattern)
   })
-}
-
-// Whichever of the outcome and its denial failed.
-fn failing(take outcome: Outcome) -> Outcome {
-  if outcome.passed { negate(outcome) } else { outcome }
 }
 
 // Follows `path` through the data, and says whether `found` is true of what's at its end. It knows
@@ -79,10 +75,7 @@ test "a failure's path leads to a part of the data, and it found what's there" (
 test "a report has each failure on a line, and a description is one line" (seed: u64) {
   for (value, pattern) in samples(seed) {
     outcome = failing(run(value, pattern))
-    report = outcome.report()
-    lines = report.lines().filter(line => not line.ends_with(":"))
-    expect lines.map(line => "{line.trim().trim_prefix("- ")}")
-      == outcome.failures().map(failure => "{failure}")
+    expect reported_lines(outcome) == lines(outcome)
     expect outcome.description().lines().size == 1
   }
 }

@@ -1,5 +1,6 @@
 import matchers { Outcome, all_of, at, equals, in_order, lined_up, negate }
-import ./lists { Sample, lines, samples }
+import ./helpers { lines }
+import ./samples { Sample, samples }
 
 test "a missing element and an extra one are each one failure" {
   expect at(:field("ids"), lined_up([1, 3, 4, 9, 5], [1, 2, 3, 4, 5], equals)).report() == """

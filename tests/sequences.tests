@@ -2,6 +2,7 @@ import matchers {
   Outcome, all_of, at, at_least, between, check, equals, in_any_order, in_order, includes,
   includes_in_order, includes_run, lined_up, negate, starts_with,
 }
+import ./helpers { lines }
 
 test "in order, each wrong, extra or missing element is named" {
   expect at(:field("ids"), in_order([1, 5, 3], [1, 2], equals)).report() == """
@@ -227,9 +228,9 @@ test "denying includes names only the element that matched" {
 }
 
 test "denying includes names an element for each expectation, or the size if there are none" {
-  expect negate(includes([1, 2, 3], [3, 1], equals)).failures().map(failure => "{failure}")
+  expect lines(negate(includes([1, 2, 3], [3, 1], equals)))
     == ["[2]: expected not to equal 3, found 3", "[0]: expected not to equal 1, found 1"]
-  expect negate(includes([1, 2, 3], List<Int>(), equals)).failures().map(failure => "{failure}")
+  expect lines(negate(includes([1, 2, 3], List<Int>(), equals)))
     == ["expected not to have at least 0 elements, found 3 elements"]
 }
 

@@ -1,5 +1,6 @@
 import matchers { equals, includes_in_order, includes_run, negate, starts_with }
-import ./lists { Sample, lines, samples }
+import ./helpers { failing, lines }
+import ./samples { Sample, samples }
 
 test "with gaps, other elements may lie anywhere" {
   outcome = includes_in_order([1, 5, 3, 2, 3], [1, 2, 3], equals)
@@ -139,7 +140,7 @@ fn expect_best_run(sample: Sample) -> Int {
 
   (is_true, reasons) = judge_runs(sample)
   expect outcome.passed == (is_true or sample.expected.is_empty())
-  failed = if outcome.passed { negate(outcome) } else { outcome }
+  failed = failing(outcome)
   if reasons.is_empty() {
     expect failed.failures() is [only] and only.path.is_empty()
   } else {

@@ -2,6 +2,7 @@ import matchers {
   Outcome, Position, at, contains, ends_with, equals_text, has_only, is_blank, negate, starts_with,
 }
 import random { Rng }
+import ./helpers { failing }
 
 test "a failure points to a line and a column" {
   expect equals_text("let é\nin x", "let é\nin y").report()
@@ -92,7 +93,7 @@ fn text_of(letters: [Letter]) -> Text { letters.map(letter => "{alphabet[letter]
 
 // Where the outcome points, or where its denial does if it passed.
 fn pointed(outcome: Outcome) -> Position? {
-  failures = if outcome.passed { negate(outcome).failures() } else { outcome.failures() }
+  failures = failing(outcome).failures()
   if failures[0].path is [:position(position)] { position } else { none }
 }
 

@@ -2,6 +2,7 @@ import matchers {
   Order, at_least, at_most, between, close_to, equals, greater_than, less_than, negate, order_of,
   satisfies,
 }
+import ./helpers { failing }
 
 // It has neither `<` nor a text of its own, and its label doesn't count.
 type Version { major: Int, minor: Int, label: Text = "" }
@@ -29,7 +30,7 @@ test "satisfies gives its test's verdict, and shows the value either way" (n: In
   is_even = n % 2 == 0
   outcome = satisfies(n, "be even", x => x % 2 == 0, x => "#{x}")
   expect outcome.passed == is_even
-  expect (if is_even { negate(outcome) } else { outcome }).report()
+  expect failing(outcome).report()
     == "expected {if is_even { "not to" } else { "to" }} be even, found #{n}"
 }
 

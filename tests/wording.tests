@@ -3,6 +3,7 @@ import matchers {
   negate,
 }
 import ./formulas { Formula, run }
+import ./helpers { lines, reported_lines }
 
 fn may_enter(is_adult: Bool) -> Outcome {
   age = at(:field("age"), check(is_adult, "be at least 18", if is_adult { "30" } else { "12" }))
@@ -75,10 +76,7 @@ test "a test is given the report of a failure, and nothing for a pass" (formula:
 test "apart from its headings, a report is the list of failures" (formula: Formula) {
   outcome = run(formula)
   if outcome.passed { return }
-  report = outcome.report()
-  lines = report.lines().filter(line => not line.ends_with(":"))
-  expect lines.map(line => "{line.trim().trim_prefix("- ")}")
-    == outcome.failures().map(failure => "{failure}")
+  expect reported_lines(outcome) == lines(outcome)
 }
 
 test "no text can add a line to a report" (name: Text, phrase: Text, found: Text, is_true: Bool) {
@@ -122,7 +120,7 @@ test "a byte order mark can be seen in a report" {
 test "a no-break space is escaped when it's printed, but not in a failure's fields" {
   outcome = equals("1\u{a0}000", "1 000")
   expect outcome.report() == `expected to equal "1 000", found "1\u{a0}000"`
-  expect outcome.failures().map(failure => "{failure}") == [outcome.report()]
+  expect lines(outcome) == [outcome.report()]
   expect outcome.failures()[0].found == "\"1\u{a0}000\""
 }
 

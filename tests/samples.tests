@@ -1,8 +1,7 @@
-// Helpers for the tests of shifted sequences.
-import matchers { Outcome, all_of, at, check, negate }
+// Generated lists and expectations, for the tests of leftovers, repairs, gaps and runs.
+import matchers { Outcome, all_of, at, check }
 import random
-
-pub fn lines(outcome: Outcome) -> List<Text> { outcome.failures().map(failure => "{failure}") }
+import ./helpers { failing, lines }
 
 // Each element and each expectation is its own index, and a table says how many failures a pair
 // gives. So any set of pairs may pass, which isn't so with equality.
@@ -16,8 +15,7 @@ pub fn Sample.pair(self, index: Size, row: Size) -> Outcome {
 
 // The failures of a pair, or of its denial if it passes, under the element's index.
 pub fn Sample.reasons(self, index: Size, row: Size) -> List<Text> {
-  outcome = at(:index(index), @pair(index, row))
-  lines(if outcome.passed { negate(outcome) } else { outcome })
+  lines(failing(at(:index(index), @pair(index, row))))
 }
 
 // Few pairs pass in some, and most in others. In a third, all failed pairs tie.
