@@ -28,8 +28,8 @@ part pair_table
 part leftovers
 
 // A group with this many parts isn't merged into what comes before it, since moving them all at
-// each link of a chain would take quadratic time. So a chain that grows at its front gains a level
-// for every this many parts.
+// each link of a chain would take quadratic time. So a chain that grows at its front nests one
+// group deeper for every this many parts.
 const merge_limit = 1_000
 
 // What a check asks for. The phrase follows "should" or "expected to", as "be at least 18" does.

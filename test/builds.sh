@@ -8,12 +8,7 @@ for target in --js --wasm; do
   stet test tests/depth.tests $target --only "any depth"
 done
 
-package=$PWD
-program=$(mktemp -d)
-trap 'rm -rf "$program"' EXIT
-cd "$program"
-stet new . tool empty > /dev/null
-stet add "$package" local/matchers > /dev/null
+. test/new_program.sh
 
 # The tests' threads and matchers, in a program.
 sed -e 's|^import matchers|import local/matchers|' -e '/^test /,/^}/d' -e '/^type Wrapper/,$d' \

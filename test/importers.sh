@@ -2,12 +2,7 @@
 # Adds the package to a separate program, to see what only its users see.
 set -eu
 
-package=$PWD
-program=$(mktemp -d)
-trap 'rm -rf "$program"' EXIT
-cd "$program"
-stet new . tool empty > /dev/null
-stet add "$package" local/matchers > /dev/null
+. test/new_program.sh
 
 # Writes a program that compares folder trees by the list matcher $1, whose last arguments are $2.
 write_folders() {

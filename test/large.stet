@@ -139,7 +139,7 @@ fn counting(size: Size) {
   })
 }
 
-// Each count adds three levels to the tree.
+// Each count is one level, and rule 6 of NOTES.md allows 50,000.
 fn deep_counts(depth: Size) {
   timed("deep counts", () => {
     var held: List<Outcome> = [check(true, "be last", "a leaf")]
@@ -173,6 +173,6 @@ fn main() {
   lining_up(1_000_000)
   gaps_and_runs(1_000_000)
   counting(1_000_000)
-  deep_counts(16_667)
+  deep_counts(50_000)
   deep_tree(10_000)
 }

@@ -2,12 +2,7 @@
 # Runs README.md's example in a separate program, to see what a failed test of its kind prints.
 set -eu
 
-package=$PWD
-program=$(mktemp -d)
-trap 'rm -rf "$program"' EXIT
-cd "$program"
-stet new . tool empty > /dev/null
-stet add "$package" local/matchers > /dev/null
+. test/new_program.sh
 
 # Prints README.md's first block of code in the language $1.
 block() { sed -n "/^\`\`\`$1\$/,/^\`\`\`\$/{/^\`\`\`\$/q;/^\`\`\`/d;p;}" "$package/README.md"; }
