@@ -90,8 +90,9 @@ fn close_nodes(
     is_denial(originals[0], result)
   } else {
     result == originals[above.size]
-      and unopened_count(above) + node_count(result) == unopened_count(old above)
   }
+
+  claim above.is_empty() or unopened_count(above) + node_count(result) == unopened_count(old above)
 
   var done = denial
   loop {
@@ -108,8 +109,12 @@ fn close_nodes(
       :group(taken) => {
         var open = taken
         if open.denial_count < open.parts.size {
+          spec later = later_count(:group(open))
           part = replace(edit open.parts[open.denial_count], done)
           open.denial_count += 1
+
+          // Importers prove this again, and without this step the search may not find it.
+          prove later_count(:group(open)) + node_count(part) == later
           above.push(:group(open))
           originals = proof_only(originals + [part])
           return part

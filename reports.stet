@@ -60,7 +60,7 @@ type Report { lines: List<Text> = [], has_bullet: Bool = false }
 data Layout { indent: Int, is_alternative: Bool = false }
 
 fn Report.of(failed: Outcome) -> Report {
-  proved require not failed.passed
+  require not failed.passed
 
   claim result.lines.size == line_count(failed)
 
