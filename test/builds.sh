@@ -11,14 +11,20 @@ done
 . test/new_program.sh
 
 # The tests' threads and matchers, in a program.
-sed -e 's|^import matchers|import local/matchers|' -e '/^test /,/^}/d' -e '/^type Wrapper/,$d' \
-  "$package/tests/depth.tests" > src/main.stet
-cat >> src/main.stet << 'END'
+for module in threads list_matchers; do
+  sed 's|^import matchers|import local/matchers|' "$package/tests/$module.tests" > "src/$module.stet"
+done
+
+cat > src/main.stet << 'END'
+import local/matchers { negate }
+import ./list_matchers { ListMatcher }
+import ./threads { alike, same, thread }
+
 fn main() {
   for size in [48_000, 50_000] {
     comments = thread(size)
     outcome = same(comments, comments)
-    is_alike = Nesting.all.all(nesting => alike(comments, comments, nesting).passed)
+    is_alike = ListMatcher.all.all(how => alike(comments, comments, how).passed)
     Console.print("{outcome.passed} {negate(outcome).passed} {is_alike}")
   }
 }

@@ -1,28 +1,10 @@
 // Data that's as deep as rule 6 of NOTES.md allows.
-import matchers {
-  Outcome, all_of, at, check, equals, every_element, field, has_matching, in_any_order, in_order,
-  includes, includes_in_order, includes_run, lined_up, negate, some_element,
-}
-
-data Comment { author: Text, replies: List<Comment> }
-
-fn author_of(comment: Comment) -> Str { comment.author }
-fn replies_of(comment: Comment) -> [Comment] { comment.replies }
-fn show(comment: Comment) -> Text { comment.author }
-
-// Each comment is the only reply to the one before, and all but the last are by Ann.
-fn thread(size: Size, last_author: Str = "Ann") -> Comment {
-  var comment = Comment { author: last_author, replies: [] }
-  for _ in 1..size { comment = Comment { author: "Ann", replies: [comment] } }
-  comment
-}
-
-fn same(a: Comment, b: Comment) -> Outcome {
-  all_of([
-    field(a, "author", author_of, author => equals(author, b.author)),
-    field(a, "replies", replies_of, replies => in_order(replies, b.replies, same, show, show)),
-  ])
-}
+//
+// test/builds.sh also runs the tests with "browser" or "any depth" in their titles as JavaScript
+// and as Wasm.
+import matchers { Outcome, all_of, at, check, equals, every_element, in_any_order, negate }
+import ./list_matchers { ListMatcher }
+import ./threads { Comment, alike, same, thread }
 
 test "a deep thread matches itself, and the denial of that fails" {
   comments = thread(each(48_000, 50_000))
@@ -35,40 +17,9 @@ test "a deep thread can be compared and shown whole" {
   expect not equals(thread(50_000, "Bo"), thread(50_000)).passed
 }
 
-type Nesting =
-  | in_order
-  | lined_up
-  | in_any_order
-  | includes
-  | includes_in_order
-  | includes_run
-  | every_element
-  | some_element
-  | has_matching
-
-// Keeps only the verdict of each level, since some matchers copy the outcome of the one below.
-fn alike(a: Comment, b: Comment, nesting: Nesting) -> Outcome {
-  if a.replies.is_empty() { return equals(a.author, b.author) }
-  others = b.replies[..]
-  outcome = field(a, "replies", replies_of, replies => match nesting {
-    :in_order => in_order(replies, others, (x, y) => alike(x, y, nesting), show, show)
-    :lined_up => lined_up(replies, others, (x, y) => alike(x, y, nesting), show, show)
-    :in_any_order => in_any_order(replies, others, (x, y) => alike(x, y, nesting), show, show)
-    :includes => includes(replies, others, (x, y) => alike(x, y, nesting), show)
-    :includes_in_order => includes_in_order(replies, others, (x, y) => alike(x, y, nesting), show)
-    :includes_run => includes_run(replies, others, (x, y) => alike(x, y, nesting), show)
-    :every_element => every_element(replies, x => alike(x, others[0], nesting))
-    :some_element => some_element(replies, x => alike(x, others[0], nesting))
-    :has_matching => has_matching(replies, 1, 1, x => alike(x, others[0], nesting))
-  })
-
-  check(outcome.passed, "be alike", a.author)
-}
-
 test "every list matcher nests 50,000 deep" {
-  (nesting, last_author) = (each(Nesting.all), each("Ann", "Bo"))
-  expect alike(thread(50_000, last_author), thread(50_000), nesting).passed
-    == (last_author == "Ann")
+  (how, last_author) = (each(ListMatcher.all), each("Ann", "Bo"))
+  expect alike(thread(50_000, last_author), thread(50_000), how).passed == (last_author == "Ann")
 }
 
 // It compares shifted pairs from deeper in the stack than those in place.
@@ -123,10 +74,9 @@ test "an outcome of any depth can be described" {
     == if wrapper == :heading { 0 } else { 1 }
 }
 
-// test/builds.sh runs this as JavaScript and as Wasm.
 test "a browser's limit of 250 levels holds" {
   (comments, other) = (thread(250), thread(250, "Bo"))
-  expect not alike(other, comments, each(Nesting.all)).passed
+  expect not alike(other, comments, each(ListMatcher.all)).passed
   expect same(other, comments).failures().size == 1
   expect negate(same(comments, comments)).report().count("author") == 250
   expect not equals(other, comments).passed
