@@ -1,6 +1,6 @@
 import matchers {
-  Outcome, all_of, at, at_least, at_most, element, entry, equals, every_element, every_entry,
-  has_size, is_empty, negate, none_of, some_element, some_entry,
+  all_of, at, at_least, at_most, element, entry, equals, every_element, every_entry, has_size,
+  is_empty, negate, none_of, some_element, some_entry,
 }
 import ./formulas { Formula, is_true, run }
 
@@ -141,12 +141,4 @@ test "every and some follow Boolean logic" (formulas: List<Formula>) {
     == some_element(formulas, formula => negate(run(formula)))
   expect negate(some_element(formulas, run))
     == every_element(formulas, formula => negate(run(formula)))
-}
-
-fn lopsided_tree(depth: Int) -> Outcome {
-  every_element([0, depth], n => if n == 0 { equals(n, 0) } else { lopsided_tree(n - 1) })
-}
-
-test "a deep tree whose elements differ is described in good time" {
-  expect lopsided_tree(100).description().count("should equal 0") == 101
 }

@@ -1,8 +1,10 @@
 // Data of a shape that could make the work grow much faster than the data does.
 import matchers {
-  Outcome, all_of, any_of, check, every_element, in_any_order, includes, negate, some_element,
+  Outcome, all_of, any_of, at, check, equals, every_element, in_any_order, includes, negate,
+  some_element,
 }
 import random { Rng }
+import ./list_matchers { ListMatcher, match_by }
 import ./patterns { ListPattern, Pattern, Record, Value, run }
 
 // Puts a value one level deeper, and its pattern inside a matcher that reaches it there. The
@@ -140,49 +142,82 @@ test "longer lists nest in good time if the matcher returns the inner outcome" {
     .ends_with("[100]".repeat(41) + ": expected to be fine, found it should be the last")
 }
 
-fn depth(outcome: Outcome) -> Int {
-  match outcome.node {
-    :check(_) => 1
-    :group(_, parts) => 1 + (parts.map(depth).max() else 0)
-    :at(_, inner) | :described(_, inner) => 1 + depth(inner)
-  }
+data Folder { name: Text, children: List<Folder> }
+
+fn nested_folders(depth: Int, innermost: Str) -> Folder {
+  var folder = Folder { name: innermost, children: [] }
+  for _ in 0..depth { folder = Folder { name: "src", children: [folder] } }
+  folder
 }
 
-// A link of a chain is one check, or a group of them of the chain's own kind.
-data Link { is_at_front: Bool, extra_count: Extra }
-type Extra = Int where 0 <= it <= 3
-
-// The checks are numbered outward from the first, so that their order can be seen.
-test "a chain stays shallow and in order, whichever end it grows at" (
-  first: Link,
-  others: List<Link>,
-  is_and: Bool,
-) {
-  links = [first] + others
-  var chain = check(false, "be right", "0"), low = 0, high = 1
-  for round in 0..2_000 {
-    link = links[round % links.size]
-    size = 1 + link.extra_count
-    start = if link.is_at_front { low - size } else { high }
-    low = min(low, start)
-    high = max(high, start + size)
-
-    checks = List.filled_by(size, i => check(false, "be right", "{start + i}"))
-    var part = if size == 1 { checks[0] } else if is_and { all_of(checks) } else { any_of(checks) }
-    if link.is_at_front { swap(edit chain, edit part) }
-    chain = if is_and { chain.and(part) } else { chain.or(part) }
-  }
-
-  expect depth(chain) <= 20
-  expect chain.failures().map(failure => failure.found)
-    == List.filled_by(high - low, i => "{low + i}")
+fn is_same_folder(folder: Folder, other: Folder) -> Outcome {
+  all_of([
+    at(:field("name"), equals(folder.name, other.name)),
+    at(:field("children"), in_any_order(folder.children, other.children, is_same_folder)),
+  ])
 }
 
-type Nesting = all_of | any_of | only_element | every_of_two | some_of_two
+test "folders nested 40 deep are compared in any order in good time" {
+  expect is_same_folder(nested_folders(40, "a"), nested_folders(40, "a")).passed
+  expect is_same_folder(nested_folders(40, "a"), nested_folders(40, "b"))
+    .report()
+    .ends_with("children[0].".repeat(40) + `name: expected to equal "b", found "a"`)
+}
 
-fn nested_in(nesting: Nesting, take inner: Outcome) -> Outcome {
+// At each level there are `sibling_count` empty folders, and then the next level.
+fn folders_with_siblings(sibling_count: Size, innermost: Str) -> Folder {
+  var folder = Folder { name: innermost, children: [] }
+  for _ in 0..40 {
+    siblings = List.filled_by(sibling_count, i => Folder { name: "{i + 1}", children: [] })
+    folder = Folder { name: "dir", children: siblings + [folder] }
+  }
+
+  folder
+}
+
+fn equals_folder(folder: Folder, other: Folder, allows_others: Bool) -> Outcome {
+  equals(folder, other, (a, b) => are_alike(a, b, allows_others), name_of)
+}
+
+fn are_alike(a: Folder, b: Folder, allows_others: Bool) -> Bool {
+  a.name == b.name
+    and if allows_others {
+      includes(a.children, b.children, (x, y) => equals_folder(x, y, true), name_of).passed
+    } else {
+      in_any_order(a.children, b.children, (x, y) => equals_folder(x, y, false)).passed
+    }
+}
+
+fn name_of(folder: Folder) -> Text { folder.name }
+
+test "folders are compared in good time by a function that keeps only the inner verdict" {
+  (sibling_count, allows_others, innermost) = (each(4, 99), each(false, true), each("end", "other"))
+  folder = folders_with_siblings(sibling_count, "end")
+  other = folders_with_siblings(sibling_count, innermost)
+  expect equals_folder(folder, other, allows_others).passed == (innermost == "end")
+}
+
+fn equals_shifted(folder: Folder, other: Folder, how: ListMatcher) -> Outcome {
+  equals(folder, other, (a, b) => match_children(a, b, how).passed and a.name == b.name, name_of)
+}
+
+fn match_children(a: Folder, b: Folder, how: ListMatcher) -> Outcome {
+  match_by(how, a.children, b.children, (x, y) => equals_shifted(x, y, how), name_of)
+}
+
+test "so they are when lined up, with gaps or as a run" {
+  how = each(ListMatcher.lined_up, :includes_in_order, :includes_run)
+  (sibling_count, innermost) = (each(4, 99), each("end", "other"))
+  folder = folders_with_siblings(sibling_count, "end")
+  other = folders_with_siblings(sibling_count, innermost)
+  expect equals_shifted(folder, other, how).passed == (innermost == "end")
+}
+
+type Grouping = all_of | any_of | only_element | every_of_two | some_of_two
+
+fn nested_in(grouping: Grouping, take inner: Outcome) -> Outcome {
   var parts: List<Outcome> = [check(true, "be fine", "it"), inner]
-  match nesting {
+  match grouping {
     :all_of => all_of(parts)
     :any_of => any_of(parts)
     :only_element => every_element([1], i => parts.remove(i))
@@ -193,9 +228,28 @@ fn nested_in(nesting: Nesting, take inner: Outcome) -> Outcome {
 
 // If each level copied the words of those inside it, that would come to hundreds of gigabytes.
 test "however groups are nested, a description takes time in proportion to its size" {
-  nesting = each(Nesting.all)
+  grouping = each(Grouping.all)
   phrase = "be {"very ".repeat(2_000_000)}long"
   var outcome = check(true, phrase, "it")
-  for _ in 0..30_000 { outcome = nested_in(nesting, outcome) }
+  for _ in 0..30_000 { outcome = nested_in(grouping, outcome) }
   expect outcome.description().count(phrase) == 1
+}
+
+fn lopsided_tree(depth: Int) -> Outcome {
+  every_element([0, depth], n => if n == 0 { equals(n, 0) } else { lopsided_tree(n - 1) })
+}
+
+test "a deep tree whose elements differ is described in good time" {
+  expect lopsided_tree(100).description().count("should equal 0") == 101
+}
+
+test "a pass is reported in good time, even for a thread of replies that's 50,000 deep" {
+  var outcome = check(true, "be the last", "the last")
+  for _ in 0..50_000 {
+    author = at(:field("author"), check(true, "be a member who has confirmed their address", "Ann"))
+    replies = at(:field("replies"), every_element([1], _ => replace(edit outcome, all_of([]))))
+    outcome = all_of([author, replies])
+  }
+
+  expect outcome.report().count("for every element of replies") == 50_000
 }

@@ -1,4 +1,4 @@
-import matchers { all_of, any_of, check, equals, negate, none_of }
+import matchers { Outcome, all_of, any_of, check, equals, negate, none_of }
 import ./formulas { Formula, is_true, run }
 
 expect all_of([]).passed and none_of([]).passed and not any_of([]).passed
@@ -73,4 +73,42 @@ test "a long chain that grows at its front can be reported and denied" {
   for n in 0..500_000 { outcome = check(n != 7, "be lucky", "{n}").and(outcome) }
   expect outcome.report() == "expected to be lucky, found 7"
   expect negate(outcome).passed
+}
+
+fn depth(outcome: Outcome) -> Int {
+  match outcome.node {
+    :check(_) => 1
+    :group(_, parts) => 1 + (parts.map(depth).max() else 0)
+    :at(_, inner) | :described(_, inner) => 1 + depth(inner)
+  }
+}
+
+// A link of a chain is one check, or a group of them of the chain's own kind.
+data Link { is_at_front: Bool, extra_count: Extra }
+type Extra = Int where 0 <= it <= 3
+
+// The checks are numbered outward from the first, so that their order can be seen.
+test "a chain stays shallow and in order, whichever end it grows at" (
+  first: Link,
+  others: List<Link>,
+  is_and: Bool,
+) {
+  links = [first] + others
+  var chain = check(false, "be right", "0"), low = 0, high = 1
+  for round in 0..2_000 {
+    link = links[round % links.size]
+    size = 1 + link.extra_count
+    start = if link.is_at_front { low - size } else { high }
+    low = min(low, start)
+    high = max(high, start + size)
+
+    checks = List.filled_by(size, i => check(false, "be right", "{start + i}"))
+    var part = if size == 1 { checks[0] } else if is_and { all_of(checks) } else { any_of(checks) }
+    if link.is_at_front { swap(edit chain, edit part) }
+    chain = if is_and { chain.and(part) } else { chain.or(part) }
+  }
+
+  expect depth(chain) <= 20
+  expect chain.failures().map(failure => failure.found)
+    == List.filled_by(high - low, i => "{low + i}")
 }

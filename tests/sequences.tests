@@ -1,6 +1,6 @@
 import matchers {
-  Outcome, all_of, at, at_least, between, check, equals, in_any_order, in_order, includes,
-  includes_in_order, includes_run, lined_up, negate, starts_with,
+  Outcome, all_of, at, at_least, between, check, equals, in_any_order, in_order, includes, negate,
+  starts_with,
 }
 import ./helpers { lines }
 
@@ -277,81 +277,4 @@ test "only what the best pairing leaves over is blamed, each thing once" (
   expect blamed.size == actual.size - most
     and Set.of(blamed.map(failure => failure.path)).size == blamed.size
   expect blamed.all(failure => failure.path is [:index(i)] and failure.found == "{actual[i]}")
-}
-
-data Folder { name: Text, children: List<Folder> }
-
-fn nested_folders(depth: Int, innermost: Str) -> Folder {
-  var folder = Folder { name: innermost, children: [] }
-  for _ in 0..depth { folder = Folder { name: "src", children: [folder] } }
-  folder
-}
-
-fn is_same_folder(folder: Folder, other: Folder) -> Outcome {
-  all_of([
-    at(:field("name"), equals(folder.name, other.name)),
-    at(:field("children"), in_any_order(folder.children, other.children, is_same_folder)),
-  ])
-}
-
-test "folders nested 40 deep are compared in any order in good time" {
-  expect is_same_folder(nested_folders(40, "a"), nested_folders(40, "a")).passed
-  expect is_same_folder(nested_folders(40, "a"), nested_folders(40, "b"))
-    .report()
-    .ends_with("children[0].".repeat(40) + `name: expected to equal "b", found "a"`)
-}
-
-// At each level there are `sibling_count` empty folders, and then the next level.
-fn folders_with_siblings(sibling_count: Size, innermost: Str) -> Folder {
-  var folder = Folder { name: innermost, children: [] }
-  for _ in 0..40 {
-    siblings = List.filled_by(sibling_count, i => Folder { name: "{i + 1}", children: [] })
-    folder = Folder { name: "dir", children: siblings + [folder] }
-  }
-
-  folder
-}
-
-fn equals_folder(folder: Folder, other: Folder, allows_others: Bool) -> Outcome {
-  equals(folder, other, (a, b) => are_alike(a, b, allows_others), name_of)
-}
-
-fn are_alike(a: Folder, b: Folder, allows_others: Bool) -> Bool {
-  a.name == b.name
-    and if allows_others {
-      includes(a.children, b.children, (x, y) => equals_folder(x, y, true), name_of).passed
-    } else {
-      in_any_order(a.children, b.children, (x, y) => equals_folder(x, y, false)).passed
-    }
-}
-
-fn name_of(folder: Folder) -> Text { folder.name }
-
-test "folders are compared in good time by a function that keeps only the inner verdict" {
-  (sibling_count, allows_others, innermost) = (each(4, 99), each(false, true), each("end", "other"))
-  folder = folders_with_siblings(sibling_count, "end")
-  other = folders_with_siblings(sibling_count, innermost)
-  expect equals_folder(folder, other, allows_others).passed == (innermost == "end")
-}
-
-type Shifted = lined_up | with_gaps | as_a_run
-
-fn equals_shifted(folder: Folder, other: Folder, how: Shifted) -> Outcome {
-  equals(folder, other, (a, b) => match_children(a, b, how).passed and a.name == b.name, name_of)
-}
-
-fn match_children(a: Folder, b: Folder, how: Shifted) -> Outcome {
-  (actual, expected) = (a.children[..], b.children[..])
-  match how {
-    :lined_up => lined_up(actual, expected, (x, y) => equals_shifted(x, y, how), name_of, name_of)
-    :with_gaps => includes_in_order(actual, expected, (x, y) => equals_shifted(x, y, how), name_of)
-    :as_a_run => includes_run(actual, expected, (x, y) => equals_shifted(x, y, how), name_of)
-  }
-}
-
-test "so they are when lined up, with gaps or as a run" {
-  (sibling_count, how, innermost) = (each(4, 99), each(Shifted.all), each("end", "other"))
-  folder = folders_with_siblings(sibling_count, "end")
-  other = folders_with_siblings(sibling_count, innermost)
-  expect equals_shifted(folder, other, how).passed == (innermost == "end")
 }

@@ -101,17 +101,6 @@ test "alternatives that are joined by `or` make one list, however they're bracke
     == "it should be 1 or (it should be 2 and it should be 3)"
 }
 
-test "a pass is reported in good time, even for a thread of replies that's 50,000 deep" {
-  var outcome = check(true, "be the last", "the last")
-  for _ in 0..50_000 {
-    author = at(:field("author"), check(true, "be a member who has confirmed their address", "Ann"))
-    replies = at(:field("replies"), every_element([1], _ => replace(edit outcome, all_of([]))))
-    outcome = all_of([author, replies])
-  }
-
-  expect outcome.report().count("for every element of replies") == 50_000
-}
-
 test "a byte order mark can be seen in a report" {
   expect equals_text("\u{feff}id", "id").report()
     == `line 1, column 1: expected to equal "id", found "\u{feff}id"`
