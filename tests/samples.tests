@@ -1,4 +1,4 @@
-// Generated lists and expectations, for the tests of leftovers, repairs, gaps and runs.
+// Generated lists and expectations, for the tests of the matchers that set one against the other.
 import matchers { Outcome, all_of, at, check }
 import random
 import ./helpers { failing, lines }
@@ -32,3 +32,6 @@ pub fn samples(seed: u64, most_elements: Size, most_expectations: Size) -> List<
     Sample { actual, expected, failure_counts }
   })
 }
+
+// With so few values, lists often share some.
+pub type Digit = Int where 0 <= it <= 2
