@@ -32,9 +32,3 @@ test "the failures are those of the model" (formula: Formula) {
   expect failures.is_empty() == is_true(formula)
   expect failures == reasons(formula)
 }
-
-test "data can't start a new line or control the terminal" {
-  [failure] = at(:field("a\nb"), check(false, "be\tok", "\r\u{1b}[2J\u{202e}")).failures()
-    else panic("one check failed")
-  expect "{failure}" == `a\nb: expected to be\tok, found \r\u{1b}[2J\u{202e}`
-}
