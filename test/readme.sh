@@ -4,13 +4,18 @@ set -eu
 
 . test/new_program.sh
 
-# Prints README.md's first block of code in the language $1.
-block() { sed -n "/^\`\`\`$1\$/,/^\`\`\`\$/{/^\`\`\`\$/q;/^\`\`\`/d;p;}" "$package/README.md"; }
+# Prints README.md's block of code in the language $1 whose number is $2.
+block() {
+  awk -v fence="\`\`\`$1" -v number="$2" '
+    $0 == "```" { is_inside = 0 }
+    is_inside
+    $0 == fence { is_inside = ++count == number }' "$package/README.md"
+}
 
-block stet > src/main.stet
+{ block stet 1; echo; block stet 2; } > src/main.stet
 stet test
 stet run > printed.txt
-block text | diff - printed.txt
+block text 1 | diff - printed.txt
 
 # Writes a program that prints the report of the outcome $1, and tests it as README.md does.
 write_test() {
@@ -21,7 +26,7 @@ fn outcome() -> Outcome { $1 }
 fn main() { Console.print(outcome().report()) }
 
 END
-  block stet | sed -n '/^test /,${s/valid_pupil(Pupil {[^}]*})/outcome()/;p;}' >> src/main.stet
+  block stet 2 | sed 's/valid_pupil(Pupil {[^}]*})/outcome()/' >> src/main.stet
 }
 
 # Expects the test to fail, and each line of standard input to end a line of its output, in order.
