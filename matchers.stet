@@ -1,13 +1,14 @@
 // Matchers for records, variants, collections and text. A matcher is a function that looks at a
 // value straight away and returns an Outcome, which can be negated, combined and printed.
 //
-// This file has the Outcome and its logic. The parts have the matchers and the wording.
+// This file has the Outcome and its logic. The parts have the rest.
 
 pub module
 
 import ./alignment { Difference, Grid, Search }
 import ./pairing { Pairing }
 
+// Denying and reading an outcome.
 part negation
 part walks
 part failures
@@ -15,10 +16,14 @@ part printing
 part reports
 part descriptions
 part verification
+
+// Matchers for one value, and for its parts.
 part values
 part records
 part text
 part collections
+
+// Matchers that set a list against a list of expectations.
 part lists
 part in_order
 part repairs
