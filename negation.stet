@@ -23,6 +23,8 @@ pub fn negate(take outcome: Outcome) -> Outcome {
   loop {
     decreases node_count(next) + unopened_count(above)
     invariant are_opened(above, originals) and originals[0] == old outcome
+
+    // Nothing in `next` has been negated yet.
     invariant next == originals[above.size]
 
     denial = open_nodes(edit above, next, edit originals)
