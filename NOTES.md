@@ -4,7 +4,7 @@
 There are none.
 
 ## Rules that must always hold
-Comments cite these by number, so add a new one at the end.
+README.md and some comments cite these by number, so add a new one at the end.
 
 1. A check passes exactly when Boolean logic says so. Negating twice changes nothing, denying that all checks pass is the same as saying that some check fails, and the order of alternatives never changes the verdict.
 2. Nothing fails without a reason, and nothing that passed is given one.
